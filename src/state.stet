@@ -1,0 +1,29 @@
+// The stored data, and the rules that every change to it follows. Each change is synced to disk
+// before its response is sent.
+import server/saved_state { Tx }
+import server/store
+import ./ledger { Ledger }
+
+// The table's owner is the only member, and has this role.
+pub const owner_role = 1
+
+pub type State { pub ledger: Ledger = Ledger() }
+pub State is store.Tables
+
+pub const database = saved_state.Database<State>.new()
+
+pub State is saved_state.Stored {
+  keeps_members = true
+
+  fn rules(before: State, after: State, edit tx: Tx) {
+    // A new table won't compile until it's listed here.
+    State { ledger: Ledger { budgets } } = after
+    is_owner = tx.role >= owner_role
+
+    owner_grants = budgets.all_changes(
+      before.ledger.budgets,
+      (_, was, now) => is_owner or was?.limit == now?.limit,
+    )
+    tx.guard_rule("only the owner grants a budget", owner_grants)
+  }
+}
