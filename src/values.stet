@@ -1,0 +1,116 @@
+// Sets of a column's values. Each set has just one form, which is why `age > 60` and `age >= 61`
+// end up the same.
+
+// A value in a row: a number, or a position in a column's list of values. Any JSON reader can hold
+// these exactly.
+pub type Code = Int where -1_000_000_000_000_000 <= it <= 1_000_000_000_000_000
+
+// The codes from `low` to `high`, including both.
+pub data Span { low: Code, high: Code } where low <= high
+
+pub spec fn covers(spans: [Span], code: Int) -> Bool {
+  any span in spans { span.low <= code <= span.high }
+}
+
+// True if the spans rise, and no two of them overlap or touch.
+spec fn are_apart(spans: [Span]) -> Bool {
+  every j in 0..spans.size {
+    every i in 0..j { spans[i].high + 1 < spans[j].low }
+  }
+}
+
+pub type Values { pub readonly spans: List<Span> }
+  claim are_apart(@spans)
+
+pub fn Values.empty() -> Values {
+  claim result.spans.is_empty()
+
+  Values { spans: [] }
+}
+
+// The codes that are in any of `spans`, which may overlap and come in any order.
+pub fn Values.of(spans: [Span]) -> Values {
+  claim every code: Int { covers(result.spans, code) == covers(spans, code) }
+
+  rising = spans.sorted_by(span => span.low)
+  var merged = List<Span>()
+  for at, span in rising {
+    invariant are_apart(merged)
+    invariant every code: Int { covers(merged, code) == covers(rising[..at], code) }
+    invariant every done in merged {
+      every i in at..rising.size { done.low <= rising[i].low }
+    }
+
+    if merged.last() is some(last) and span.low <= last.high + 1 {
+      merged[merged.size - 1] = Span { low: last.low, high: max(last.high, span.high) }
+    } else {
+      merged.push(span)
+    }
+  }
+
+  Values { spans: merged }
+}
+
+pub fn Values.has(self, code: Code) -> Bool {
+  claim result == covers(@spans, code)
+
+  at = @spans.partition_point(span => span.high < code)
+  at < @spans.size and @spans[at].low <= code
+}
+
+// The codes of `domain` that aren't in this set.
+pub fn Values.complement(self, domain: Span) -> Values {
+  claim every code: Int {
+    covers(result.spans, code) == (domain.low <= code <= domain.high and not covers(@spans, code))
+  }
+
+  var gaps = List<Span>(), next: Int = domain.low
+  for at, span in @spans {
+    invariant are_apart(gaps) and domain.low <= next
+    invariant every gap in gaps { gap.high + 1 < next }
+    invariant every i in 0..at { @spans[i].high < next }
+    invariant every i in at..@spans.size { next == domain.low or next < @spans[i].low }
+    invariant every code: Int {
+      covers(gaps, code)
+        == (domain.low <= code < next and code <= domain.high and not covers(@spans, code))
+    }
+
+    gap_end = min(span.low - 1, domain.high)
+    if next <= gap_end { gaps.push(Span { low: next, high: gap_end }) }
+    next = max(next, span.high + 1)
+  }
+
+  if next <= domain.high { gaps.push(Span { low: next, high: domain.high }) }
+  Values { spans: gaps }
+}
+
+// A set has just one form.
+pub proof fn same_codes_same_values(a: Values, b: Values) {
+  require every code: Int { covers(a.spans, code) == covers(b.spans, code) }
+
+  claim a == b
+
+  spans_are_in(a.spans, b.spans)
+  spans_are_in(b.spans, a.spans)
+  same_members_sorted(a.spans, b.spans, (x, y) => x.low < y.low)
+}
+
+proof fn spans_are_in(a: [Span], b: [Span]) {
+  require are_apart(a), are_apart(b)
+  require every code: Int { covers(a, code) == covers(b, code) }
+
+  claim every span in a { b.has(span) } by { span_is_in(a, b, span) }
+}
+
+// A span is a longest run of covered codes, so it's a span of any list that covers the same codes.
+proof fn span_is_in(a: [Span], b: [Span], span: Span) {
+  require are_apart(a), are_apart(b), a.has(span)
+  require every code: Int { covers(a, code) == covers(b, code) }
+
+  claim b.has(span)
+
+  prove covers(a, span.low) and not covers(a, span.low - 1) and not covers(a, span.high + 1)
+  prove covers(b, span.low) and not covers(b, span.low - 1) and not covers(b, span.high + 1)
+  prove every other in b { not covers(b, other.high + 1) }
+  prove every other in b { not covers(a, other.high + 1) }
+}
