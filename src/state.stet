@@ -2,12 +2,13 @@
 // before its response is sent.
 import server/saved_state { Tx }
 import server/store
+import ./dataset { Dataset }
 import ./ledger { Ledger }
 
 // The table's owner is the only member, and has this role.
 pub const owner_role = 1
 
-pub type State { pub ledger: Ledger = Ledger() }
+pub type State { pub dataset: Dataset = Dataset(), pub ledger: Ledger = Ledger() }
 pub State is store.Tables
 
 pub const database = saved_state.Database<State>.new()
@@ -17,8 +18,13 @@ pub State is saved_state.Stored {
 
   fn rules(before: State, after: State, edit tx: Tx) {
     // A new table won't compile until it's listed here.
-    State { ledger: Ledger { budgets } } = after
+    State { dataset, ledger: Ledger { budgets } } = after
     is_owner = tx.role >= owner_role
+
+    tx.guard_rule(
+      "only the owner changes the table",
+      is_owner or dataset.definition == before.dataset.definition,
+    )
 
     owner_grants = budgets.all_changes(
       before.ledger.budgets,

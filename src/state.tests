@@ -1,5 +1,6 @@
 // These tests break each rule in `State.rules` on purpose. The routes never do, so nothing else
 // would notice if a rule were weakened or removed.
+import ./samples { patients }
 
 const analyst_role = 0
 
@@ -18,4 +19,9 @@ test "only the owner grants a budget" {
   analyst = each("ann", "bo")
   expect is_allowed(owner_role, state => { _ = state.ledger.set_limit(analyst, 2) })
   expect not is_allowed(analyst_role, state => { _ = state.ledger.set_limit(analyst, 2) })
+}
+
+test "only the owner changes the table" {
+  expect is_allowed(owner_role, state => state.dataset.define(patients()))
+  expect not is_allowed(analyst_role, state => state.dataset.define(patients()))
 }

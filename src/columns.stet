@@ -1,0 +1,59 @@
+// The table's columns, as the owner declares them. They're public to analysts, so a column's range
+// has to be what's possible, and not what the rows happen to hold.
+import json { Json }
+import ./epsilon { Cost }
+import ./values { Code, Span }
+
+const name_letters = ascii_set("abcdefghijklmnopqrstuvwxyz0123456789_")
+
+// True if a predicate can use `text` as a name without quoting it.
+fn is_plain_word(text: Str) -> Bool {
+  text.get(0) is some(first)
+    and first.is_letter()
+    and text.bytes.all(byte => name_letters.has(byte))
+    and text is not ("true" | "false" | "null" | "not")
+}
+
+type Name = Text
+  where it.size <= 64 and is_plain_word(it),
+    "must be a lower-case word of up to 64 bytes, other than true, false, null and not"
+
+type Label = Text
+  where 1 <= it.size <= 64 and it.bytes.all(byte => byte >= ' '),
+    "must have 1 to 64 bytes, and no control characters"
+
+pub data Integer { name: Name, min: Code, max: Code } where min <= max, "min can't be above max"
+
+pub data Category { name: Name, values: List<Label> }
+  where 1 <= values.size <= 1_000 and Set.of(values).size == values.size,
+    "must have 1 to 1,000 different values"
+
+pub data Boolean { name: Name }
+
+pub type Column = integer(Integer) | category(Category) | boolean(Boolean)
+pub Column is Json { tag = :member("type") }
+
+pub fn Column.name(self) -> Str {
+  match self {
+    :integer(column) => column.name
+    :category(column) => column.name
+    :boolean(column) => column.name
+  }
+}
+
+// The codes that a row may have here. A category's is its position, and false and true are 0 and 1.
+pub fn Column.domain(self) -> Span {
+  match self {
+    :integer(column) => Span { low: column.min, high: column.max }
+    :category(column) => Span { low: 0, high: column.values.size - 1 }
+    :boolean(_) => Span { low: 0, high: 1 }
+  }
+}
+
+pub type Columns = List<Column>
+  where 1 <= it.size <= 100 and Set.of(it.map(column => column.name())).size == it.size,
+    "must be 1 to 100 columns with different names"
+
+// `epsilon` is what each new question costs.
+pub data Definition { columns: Columns, epsilon: Cost }
+pub Definition is Json
