@@ -1,5 +1,6 @@
 // The table's columns, as the owner declares them. They're public to analysts, so a column's range
 // has to be what's possible, and not what the rows happen to hold.
+import filters
 import json { Json }
 import ./epsilon { Cost }
 import ./values { Code, Span }
@@ -47,6 +48,15 @@ pub fn Column.domain(self) -> Span {
     :integer(column) => Span { low: column.min, high: column.max }
     :category(column) => Span { low: 0, high: column.values.size - 1 }
     :boolean(_) => Span { low: 0, high: 1 }
+  }
+}
+
+// The value that a code stands for.
+pub fn Column.value(self, code: Code) -> filters.Value {
+  match self {
+    :integer(_) => :int(code)
+    :category(column) => :text(column.values[code])
+    :boolean(_) => :bool(code == 1)
   }
 }
 

@@ -98,6 +98,24 @@ pub fn Key.matches(self, row: [Code]) -> Bool {
   true
 }
 
+// Conditions for the predicate that joins `keys` by `or`. Returns none if the keys that select any
+// rows differ in more than one column, since a list of conditions can't usually express that.
+pub fn either(keys: [Key], domains: [Span]) -> List<Condition>? {
+  require not domains.is_empty(), keys.all(key => key.allowed.size == domains.size)
+
+  possible = keys.filter(key => not key.allowed[0].spans.is_empty())
+  first = possible.first() else return [Condition { column: 0, allowed: Values.empty() }]
+  var conditions = first.conditions(), has_joined = false
+  for column in 0..domains.size {
+    if possible.all(key => key.allowed[column] == first.allowed[column]) { continue }
+    if has_joined { return none }
+    conditions[column].allowed = Values.of(possible.flat_map(key => key.allowed[column].spans))
+    has_joined = true
+  }
+
+  conditions
+}
+
 // Two predicates have the same key exactly when no possible row tells them apart.
 pub proof fn equivalent_means_same_key(a: [Condition], b: [Condition], domains: [Span]) {
   require are_within(a, domains), are_within(b, domains)

@@ -1,6 +1,7 @@
 // A table of patients, for the tests of other modules.
 import json
 import ./columns { Definition }
+import ./values { Code }
 
 pub const patients_json = """
   \{"columns":[\{"type":"integer","name":"age","min":0,"max":120},
@@ -10,4 +11,63 @@ pub const patients_json = """
 
 pub fn patients() -> Definition {
   json.try_decode<Definition>(patients_json) else panic("the sample is valid")
+}
+
+// The same with ages from 0 to 5, so that a test can try every possible row.
+pub fn small() -> Definition {
+  json.try_decode<Definition>(patients_json.replace("120", "5")) else panic("the sample is valid")
+}
+
+pub fn small_rows() -> List<List<Code>> {
+  List.filled_by(6 * 4 * 2, at => [at / 8, at / 2 % 4, at % 2])
+}
+
+pub table Operator | sign: Str {
+  equal    | "="
+  unequal  | "!="
+  less     | "<"
+  at_most  | "<="
+  greater  | ">"
+  at_least | ">="
+}
+
+pub type Region = north | south | east | west
+pub type Halves = Int where -3 <= it <= 13
+
+// A predicate about the small table, for tests to generate.
+pub type Formula =
+  | age(Operator, Halves)
+  | age_on_right(Operator, Halves)
+  | age_in(List<Halves>)
+  | region(Operator, Region)
+  | region_in(List<Region>)
+  | smoker
+  | negated(Formula)
+  | all(List<Formula>)
+  | any(List<Formula>)
+
+fn number(halves: Halves) -> Text { "{F64(halves) / 2.0}" }
+
+pub fn Formula.text(self) -> Text {
+  match self {
+    :age(operator, halves) => "age {operator.sign} {number(halves)}"
+    :age_on_right(operator, halves) => "{number(halves)} {operator.sign} age"
+    :age_in(listed) => "age in ({listed.map(halves => number(halves)).join(", ")})"
+    :region(operator, region) => "region {operator.sign} '{region.name}'"
+    :region_in(listed) => "region in ({listed.map(region => "'{region.name}'").join(", ")})"
+    :smoker => "smoker"
+    :negated(inner) => "not ({inner.text()})"
+    :all(parts) => if parts.is_empty() { "true" } else { parts.map(part => "({part.text()})").join(" and ") }
+    :any(parts) => if parts.is_empty() { "false" } else { parts.map(part => "({part.text()})").join(" or ") }
+  }
+}
+
+// True if it has an `or`, or an `and` that's negated. Only those can be refused.
+pub fn Formula.has_alternatives(self, is_negated: Bool) -> Bool {
+  match self {
+    :negated(inner) => inner.has_alternatives(not is_negated)
+    :all(parts) => (is_negated and parts.size > 1) or parts.any(part => part.has_alternatives(is_negated))
+    :any(parts) => (not is_negated and parts.size > 1) or parts.any(part => part.has_alternatives(is_negated))
+    else => false
+  }
 }
