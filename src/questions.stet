@@ -1,0 +1,78 @@
+// A question is a key along with its text, which analysts see and answers are stored under.
+import error
+import ./columns { Column, Columns }
+import ./keys { Key }
+import ./predicates
+import ./values { Code, Span, Values }
+
+// A predicate or a key's text. They have one limit, so that any key can be asked as a predicate. It
+// also has to fit in a key of the store.
+pub type Predicate = Text where it.size <= 8_000, "can have at most 8,000 bytes"
+
+pub type Question { pub readonly key: Key, pub readonly text: Predicate }
+
+// Fails with 400 if the predicate isn't valid for these columns.
+pub fn Question.read(predicate: Predicate, columns: Columns) -> Question {
+  key = predicates.read_key(predicate, columns)
+  text = Predicate.of(key_text(key, columns)) else fail error.bad_request(
+    "the predicate's key would have over 8,000 bytes",
+    code: "bad_predicate",
+  )
+
+  // Otherwise two keys could have one text, and so share an answer.
+  read_back = predicates.read_key(text, columns) catch _ { panic("a key's text can't be read") }
+  if read_back != key { panic("a key's text reads as another key") }
+  Question { key, text }
+}
+
+// Careful: stored answers are found by this text, so changing how a key is written would draw fresh
+// noise for questions that have already been answered.
+fn key_text(key: Key, columns: Columns) -> Text {
+  var conditions = List<Text>()
+  for at, column in columns {
+    (allowed, others) = (key.allowed[at], key.allowed[at].complement(column.domain()))
+    if allowed.spans.is_empty() { return "false" }
+    if others.spans.is_empty() { continue }
+
+    listed = alternatives(column, allowed)
+    positive = if listed.size == 1 { listed[0] } else { "({listed.join(" or ")})" }
+    negative = "not ({alternatives(column, others).join(" or ")})"
+    conditions.push(if negative.size < positive.size { negative } else { positive })
+  }
+
+  if conditions.is_empty() { "true" } else { conditions.join(" and ") }
+}
+
+// Conditions that together cover `set`: one for its single values, and one for each range of
+// numbers.
+fn alternatives(column: Column, set: Values) -> List<Text> {
+  var singles = List<Text>(), ranges = List<Text>()
+  for span in set.spans {
+    if column is :integer(_) and span.low < span.high {
+      ranges.push(range_text(column, span))
+    } else {
+      for code in span.low..=span.high { singles.push(literal(column, code)) }
+    }
+  }
+
+  match singles {
+    [] => ranges
+    [single] => ["{column.name()} = {single}"] + ranges
+    else => ["{column.name()} in ({singles.join(", ")})"] + ranges
+  }
+}
+
+fn range_text(column: Column, span: Span) -> Text {
+  (from, to) = ("{column.name()} >= {span.low}", "{column.name()} <= {span.high}")
+  if span.low == column.domain().low { return to }
+  if span.high == column.domain().high { return from }
+  "{from} and {to}"
+}
+
+fn literal(column: Column, code: Code) -> Text {
+  match column {
+    :integer(_) => "{code}"
+    :category(category) => `"` + category.values[code].replace(`\`, `\\`).replace(`"`, `\"`) + `"`
+    :boolean(_) => "{code == 1}"
+  }
+}
