@@ -60,6 +60,21 @@ pub fn Column.value(self, code: Code) -> filters.Value {
   }
 }
 
+// The code for a row's cell, or none if the column can't hold it.
+pub fn Column.code(self, cell: json.Tree) -> Code? {
+  match self {
+    :integer(column) => {
+      number = try cell.as_int()
+      if column.min <= number <= column.max { number } else { none }
+    }
+    :category(column) => {
+      text = try cell.as_text()
+      Code.of(try column.values.find_where(label => label == text))
+    }
+    :boolean(_) => if try cell.as_bool() { 1 } else { 0 }
+  }
+}
+
 pub type Columns = List<Column>
   where 1 <= it.size <= 100 and Set.of(it.map(column => column.name())).size == it.size,
     "must be 1 to 100 columns with different names"

@@ -1,22 +1,100 @@
-// The sensitive table.
+// The sensitive table. Its rows are private to this module, and no function returns one.
 import error
+import json
 import server/store
-import ./columns { Definition }
+import ./columns { Columns, Definition }
+import ./values { Code }
+
+pub type RowId = Text where 1 <= it.size <= 128
+
+// A row as the owner sends it, by the names of its columns.
+pub type Cells = Map<Text, json.Tree>
+
+// A row as it's stored, with a code for each column.
+data Row { codes: List<Code> }
 
 pub type Dataset {
   // It's Frozen because every change to the store would otherwise copy it.
   pub readonly definition: Frozen<Definition>? = none,
+
+  // This goes up by one whenever the rows or the columns change.
+  pub readonly version: Int = 0,
+  rows: store.Table<Text, Row> = store.Table(),
 }
 
 pub Dataset is store.Tables
 
 pub fn Dataset.new() -> Dataset { Dataset {} }
 
+pub fn Dataset.size(self) -> Size { @rows.size() }
+
 // Returns the definition, or fails if there's none yet.
 pub fn Dataset.defined(self) -> Frozen<Definition> {
   @definition else fail error.conflict("the owner hasn't defined the table yet", code: "no_table")
 }
 
+// A new epsilon alone doesn't make a new version, so the stored answers stay in use.
 pub fn Dataset.define(edit self, take definition: Definition) {
+  if not (@definition is some(current) and current.columns == definition.columns) {
+    if @rows.size() > 0 {
+      fail error.conflict("the columns can't change while the table has rows", code: "has_rows")
+    }
+
+    @version += 1
+  }
+
   @definition = Frozen.of(definition)
+}
+
+// Adds or replaces the rows of `put`, and removes those of `remove`. If a row is invalid, this
+// fails partway, and relies on the store to discard the change.
+pub fn Dataset.change_rows(edit self, put: Map<RowId, Cells>, remove: [RowId]) {
+  definition = @defined()
+  var has_changed = false
+  for id in remove {
+    if put.has(id) { fail invalid("put.{id}", "is also being removed") }
+    if @rows.has(id) {
+      @rows.remove(id)
+      has_changed = true
+    }
+  }
+
+  for id, cells in put {
+    row = read_row(id, cells, definition.columns)
+    if @rows.get(id) != some(row) {
+      @rows.put(id, row)
+      has_changed = true
+    }
+  }
+
+  if has_changed { @version += 1 }
+}
+
+fn read_row(id: Str, cells: Cells, columns: Columns) -> Row {
+  codes = columns.map(column => {
+    cell = cells.get(column.name()) else fail invalid("put.{id}.{column.name()}", "is missing")
+    column.code(cell)
+      else fail invalid("put.{id}.{column.name()}", "isn't one of the column's values")
+  })
+
+  if cells.size > columns.size {
+    fail invalid("put.{id}", "has a column that the table doesn't")
+  }
+
+  Row { codes }
+}
+
+// The field is sent to the owner, but isn't logged, since it has a row's id in it.
+fn invalid(field: Str, take reason: error.Sentence) -> error.Error {
+  error.with_field(error.bad_request(reason, code: "bad_row"), field)
+}
+
+// True if the rows and the columns are as they were `before`, earlier in the same change.
+pub fn Dataset.has_same_contents(self, before: Dataset) -> Bool {
+  has_same_columns = match (@definition, before.definition) {
+    (some(now), some(was)) => now.columns == was.columns
+    (now, was) => now is none and was is none
+  }
+
+  has_same_columns and @rows.all_changes(before.rows, (_, _, _) => false)
 }

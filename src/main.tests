@@ -1,5 +1,5 @@
 // These tests run the real server on a simulated network, disk and clock.
-import server/scenarios { TestClient, anonymous, as_user, kill, start }
+import server/scenarios { TestClient, anonymous, as_user, checkpoint, kill, start }
 import ./samples { patients, patients_json }
 
 fn with_server(scene: fn()) {
@@ -37,5 +37,26 @@ test "the owner defines the table, and that outlasts a crash" with scenarios {
     kill()
     start([])
     expect owner.get("/table").body == patients_json
+  })
+}
+
+test "a batch of rows is saved whole or not at all, and stays out of the log" with scenarios {
+  with_server(() => {
+    (owner, since) = (log_in_owner(), checkpoint())
+    good = `"pat-one":{"age":70,"region":"north","smoker":true}`
+    bad = `"pat-two":{"age":170,"region":"north","smoker":true}`
+    expect owner.post("/rows", "\{\"put\":\{{good}}}").text_at("error") == "no_table"
+    _ = owner.put("/table", patients_json)
+
+    expect owner.post("/rows", "\{\"put\":\{{good},{bad}}}").text_at("field") == "put.pat-two.age"
+    expect owner.post("/rows", "\{\"put\":\{{good}},\"remove\":[\"pat-one\"]}").status() == 400
+    expect owner.post("/rows", `{"put":{"pat-three":7}}`).status() == 400
+    expect owner.post("/rows", `{}`).body == `{"version":1,"rows":0}`
+    for _ in 0..2 {
+      expect owner.post("/rows", "\{\"put\":\{{good}}}").body == `{"version":2,"rows":1}`
+    }
+
+    expect owner.post("/rows", `{"remove":["pat-one"]}`).body == `{"version":3,"rows":0}`
+    expect not since.was_logged("pat-")
   })
 }

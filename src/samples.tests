@@ -1,6 +1,7 @@
 // A table of patients, for the tests of other modules.
 import json
 import ./columns { Definition }
+import ./dataset { Cells }
 import ./values { Code }
 
 pub const patients_json = """
@@ -13,7 +14,12 @@ pub fn patients() -> Definition {
   json.try_decode<Definition>(patients_json) else panic("the sample is valid")
 }
 
-// The same with ages from 0 to 5, so that a test can try every possible row.
+pub fn patient(age: Int, region: Str = "north") -> Cells {
+  cells = json.object().put("age", age).put("region", region).put("smoker", false).finish()
+  json.try_decode<Cells>(cells) else panic("that's an object")
+}
+
+// The table with ages from 0 to 5, so that a test can try every possible row.
 pub fn small() -> Definition {
   json.try_decode<Definition>(patients_json.replace("120", "5")) else panic("the sample is valid")
 }
@@ -23,12 +29,12 @@ pub fn small_rows() -> List<List<Code>> {
 }
 
 pub table Operator | sign: Str {
-  equal    | "="
-  unequal  | "!="
-  less     | "<"
-  at_most  | "<="
-  greater  | ">"
-  at_least | ">="
+  equal            | "="
+  unequal          | "!="
+  less             | "<"
+  at_most          | "<="
+  greater          | ">"
+  at_least         | ">="
 }
 
 pub type Region = north | south | east | west
@@ -57,8 +63,16 @@ pub fn Formula.text(self) -> Text {
     :region_in(listed) => "region in ({listed.map(region => "'{region.name}'").join(", ")})"
     :smoker => "smoker"
     :negated(inner) => "not ({inner.text()})"
-    :all(parts) => if parts.is_empty() { "true" } else { parts.map(part => "({part.text()})").join(" and ") }
-    :any(parts) => if parts.is_empty() { "false" } else { parts.map(part => "({part.text()})").join(" or ") }
+    :all(parts) => if parts.is_empty() {
+      "true"
+    } else {
+      parts.map(part => "({part.text()})").join(" and ")
+    }
+    :any(parts) => if parts.is_empty() {
+      "false"
+    } else {
+      parts.map(part => "({part.text()})").join(" or ")
+    }
   }
 }
 
@@ -66,8 +80,10 @@ pub fn Formula.text(self) -> Text {
 pub fn Formula.has_alternatives(self, is_negated: Bool) -> Bool {
   match self {
     :negated(inner) => inner.has_alternatives(not is_negated)
-    :all(parts) => (is_negated and parts.size > 1) or parts.any(part => part.has_alternatives(is_negated))
-    :any(parts) => (not is_negated and parts.size > 1) or parts.any(part => part.has_alternatives(is_negated))
+    :all(parts) =>
+      (is_negated and parts.size > 1) or parts.any(part => part.has_alternatives(is_negated))
+    :any(parts) =>
+      (not is_negated and parts.size > 1) or parts.any(part => part.has_alternatives(is_negated))
     else => false
   }
 }

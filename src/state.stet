@@ -21,10 +21,16 @@ pub State is saved_state.Stored {
     State { dataset, ledger: Ledger { budgets } } = after
     is_owner = tx.role >= owner_role
 
-    tx.guard_rule(
-      "only the owner changes the table",
-      is_owner or dataset.definition == before.dataset.definition,
-    )
+    has_same_contents = dataset.has_same_contents(before.dataset)
+    owner_edits =
+      is_owner or (has_same_contents and dataset.definition == before.dataset.definition)
+    tx.guard_rule("only the owner changes the table", owner_edits)
+
+    // A version that stood still would serve stale counts, and one that moved for no reason would
+    // draw fresh noise.
+    version_follows =
+      dataset.version == before.dataset.version + (if has_same_contents { 0 } else { 1 })
+    tx.guard_rule("the table gets a new version exactly when it changes", version_follows)
 
     owner_grants = budgets.all_changes(
       before.ledger.budgets,
