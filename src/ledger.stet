@@ -14,10 +14,15 @@ pub Ledger is store.Tables
 
 pub fn Ledger.new() -> Ledger { Ledger {} }
 
+// Someone who was never granted a budget has nothing to spend.
+pub fn Ledger.budget_of(self, analyst: Str) -> Budget {
+  @budgets.get(analyst) else Budget { limit: 0 }
+}
+
 // Sets how much `analyst` may spend in all, and adds them if they're new. Returns none, and changes
 // nothing, if they've already spent more than that.
 pub fn Ledger.set_limit(edit self, analyst: Str, limit: Amount) -> Budget? {
-  spent: Amount = @budgets.get(analyst)?.spent else 0
+  spent = @budget_of(analyst).spent
   if limit < spent { return none }
   budget = Budget { limit, spent }
   @budgets.put(analyst, budget)

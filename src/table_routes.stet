@@ -8,7 +8,11 @@ import ./dataset { Cells, RowId }
 import ./state { database }
 
 pub fn add_routes(edit router: http.Router<Text>) {
-  router.read("GET /table", show)
+  router.with(
+    http.Options { caller_kinds: ["_", "team_key"] },
+    group => group.read("GET /table", show),
+  )
+
   router.with(http.Options { max_body: 4 << 20, cpu: 2s }, group => {
     // allow(mass-assignment): the owner sets every part of the definition.
     group.write("PUT /table", define)
