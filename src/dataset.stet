@@ -3,6 +3,7 @@ import error
 import json
 import server/store
 import ./columns { Columns, Definition }
+import ./keys { Key }
 import ./values { Code }
 
 pub type RowId = Text where 1 <= it.size <= 128
@@ -27,6 +28,16 @@ pub Dataset is store.Tables
 pub fn Dataset.new() -> Dataset { Dataset {} }
 
 pub fn Dataset.size(self) -> Size { @rows.size() }
+
+// The exact number of rows that `key` selects. It reads every row.
+pub fn Dataset.count(self, key: Key) -> Size {
+  var count = 0
+  for row in @rows.all() {
+    if key.matches(row.value().codes) { count += 1 }
+  }
+
+  count
+}
 
 // Returns the definition, or fails if there's none yet.
 pub fn Dataset.defined(self) -> Frozen<Definition> {

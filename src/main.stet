@@ -11,12 +11,14 @@ import server/members
 import server/saved_state
 import ./accounts
 import ./analysts
+import ./asking
 import ./state { database, owner_role }
 import ./table_routes
 
 fn add_routes(edit router: http.Router<Text>) {
   accounts.add_routes(edit router)
   analysts.add_routes(edit router)
+  asking.add_routes(edit router)
   table_routes.add_routes(edit router)
   router.health("/healthz", () => true)
 }

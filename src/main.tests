@@ -1,6 +1,9 @@
 // These tests run the real server on a simulated network, disk and clock.
-import server/scenarios { Reply, TestClient, anonymous, as_user, checkpoint, kill, start, wait }
-import ./samples { patients, patients_json }
+import json
+import server/scenarios {
+  Reply, TestClient, anonymous, as_user, checkpoint, kill, power_loss, start, wait,
+}
+import ./samples { patient, patients_json }
 
 fn with_server(scene: fn()) {
   scenarios.run(main, settings: ["OWNER_NAME=olive", "OWNER_PASSWORD=a long password"], scene)
@@ -115,5 +118,92 @@ test "an old session needs the password to create a key" with scenarios {
     wait(11m)
     expect new_key(owner, "ann").status() == 403
     expect owner.post("/analysts/ann/keys", `{"password":"a long password"}`).status() == 201
+  })
+}
+
+// Defines the table, with one patient of each age from 0 to 99. Those of even ages are in the
+// north.
+fn set_up_table(epsilon: Str) -> TestClient {
+  owner = log_in_owner()
+  expect owner.put("/table", patients_json.replace("0.100", epsilon)).status() == 200
+  put_patients(owner, 0, 100)
+  owner
+}
+
+fn put_patients(owner: TestClient, from: Int, to: Int) {
+  var rows = json.object()
+  for n in from..to {
+    rows = rows.put("p{n}", patient(n % 100, if n % 2 == 0 { "north" } else { "south" }))
+  }
+
+  expect owner.post("/rows", json.object().object("put", rows).finish()).status() == 200
+}
+
+fn ask(analyst: TestClient, predicate: Str) -> Reply {
+  analyst.post("/counts", json.object().put("predicate", predicate).finish())
+}
+
+fn spent(analyst: TestClient) -> Text { analyst.get("/budget").json_at("spent") }
+
+// With an epsilon of 10 the noise is almost always 0, and it is with the tests' seed.
+test "a count is of the rows that the predicate selects now" with scenarios {
+  with_server(() => {
+    owner = set_up_table("10")
+    ann = add_analyst(owner, "ann", "100")
+    expect ask(ann, "age > 60").body
+      == `{"key":"age >= 61","count":39,"epsilon":10.000,"repeated":false,"charged":10.000,"remaining":90.000}`
+    expect ask(ann, `age > 60 and region = "north"`).int_at("count") == 19
+    expect ask(ann, "true").int_at("count") == 100 and ask(ann, "smoker").int_at("count") == 0
+
+    put_patients(owner, 100, 200)
+    expect ask(ann, "age > 60").int_at("count") == 78
+    _ = owner.post("/rows", `{"remove":["p99"]}`)
+    expect ask(ann, "age > 60").int_at("count") == 77 and spent(ann) == "60.000"
+  })
+}
+
+test "a repeat gets the same noise for free, in any words, from anyone and after a crash"
+    with scenarios {
+  with_server(() => {
+    owner = set_up_table("0.001")
+    (ann, bo) = (add_analyst(owner, "ann", "1"), add_analyst(owner, "bo", "0"))
+    count = ask(ann, `age > 60 and region = "north"`).int_at("count")
+    expect count != 19
+
+    // None of these changes the rows.
+    put_patients(owner, 0, 100)
+    _ = owner.put("/table", patients_json)
+    power_loss()
+    start([])
+    for analyst in [ann, bo] {
+      again = ask(analyst, `region = 'north' and age >= 61 and not age <= 60`)
+      expect again.int_at("count") == count and again.json_at("epsilon") == "0.001"
+      expect again.json_at("repeated") == "true" and again.json_at("charged") == "0.000"
+    }
+
+    expect spent(ann) == "0.001" and spent(bo) == "0.000"
+  })
+}
+
+test "a budget can be spent exactly, and only the owner can add to it" with scenarios {
+  with_server(() => {
+    owner = set_up_table("0.1")
+    ann = add_analyst(owner, "ann", "0.3")
+    expect ask(ann, "age > 60 or smoker").status() == 400 and ask(ann, "age >").status() == 400
+    for age in 0..3 { expect ask(ann, "age = {age}").status() == 200 }
+    expect ask(ann, "age = 3").text_at("error") == "over_budget"
+    expect ask(ann, "age = 2").json_at("remaining") == "0.000"
+
+    // Neither a new key nor a new version of the table brings a fresh budget.
+    expect ask(using(new_key(owner, "ann"), "ann"), "age = 3").status() == 402
+    put_patients(owner, 100, 101)
+    expect ask(ann, "age = 2").status() == 402
+
+    expect owner.put("/analysts/ann", `{"budget":0.299}`).text_at("error") == "already_spent"
+    expect owner.put("/analysts/ann", `{"budget":0.399}`).json_at("remaining") == "0.099"
+    expect ask(ann, "age = 3").status() == 402
+    _ = owner.put("/analysts/ann", `{"budget":0.4}`)
+    expect ask(ann, "age = 3").status() == 200 and spent(ann) == "0.400"
+    expect ask(owner, "age = 3").status() == 401 and ask(anonymous(), "age = 3").status() == 401
   })
 }

@@ -18,7 +18,7 @@ pub State is saved_state.Stored {
 
   fn rules(before: State, after: State, edit tx: Tx) {
     // A new table won't compile until it's listed here.
-    State { dataset, ledger: Ledger { budgets } } = after
+    State { dataset, ledger: Ledger { budgets, answers: _ } } = after
     is_owner = tx.role >= owner_role
 
     has_same_contents = dataset.has_same_contents(before.dataset)
