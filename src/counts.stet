@@ -1,4 +1,7 @@
 // Exact counts. The number is private to this module, and only comes out with noise added.
+import json { Json }
+import logging
+import server/cached
 import server/http { Request }
 import server/saved_state
 import ./epsilon { Cost }
@@ -14,10 +17,23 @@ pub type Exact {
   count: Size,
 }
 
+data CacheKey is Json { version: Int, key: Text }
+
+// The cache serves those who ask a new question at the same time, or ask it again after its answer
+// couldn't be saved. An entry can't go stale, since a change to the table moves on to other keys.
 // `question` has to have been read with the columns of `state`.
 pub fn count(request: Request, state: Frozen<State>, question: Question) -> Exact {
   (version, epsilon) = (state.dataset.version, state.dataset.defined().epsilon)
-  rows = saved_state.read(request, state, seen => seen.dataset.count(question.key))
+  rows = cached.any_answer(
+    "exact_counts",
+    forever,
+    CacheKey { version, key: question.text },
+    () => {
+      logging.info("count rows", [("version", "{version}")])
+      saved_state.read(request, state, seen => seen.dataset.count(question.key))
+    },
+  )
+
   Exact { version, key: question.text, epsilon, count: rows }
 }
 

@@ -1,7 +1,9 @@
 // These tests run the real server on a simulated network, disk and clock.
 import json
+import tasks
 import server/scenarios {
-  Reply, TestClient, anonymous, as_user, checkpoint, kill, power_loss, start, wait,
+  Checkpoint, Reply, TestClient, anonymous, as_user, checkpoint, kill, power_loss, set_disk_fault,
+  start, wait,
 }
 import ./samples { patient, patients_json }
 
@@ -205,5 +207,49 @@ test "a budget can be spent exactly, and only the owner can add to it" with scen
     _ = owner.put("/analysts/ann", `{"budget":0.4}`)
     expect ask(ann, "age = 3").status() == 200 and spent(ann) == "0.400"
     expect ask(owner, "age = 3").status() == 401 and ask(anonymous(), "age = 3").status() == 401
+  })
+}
+
+fn times_counted(since: Checkpoint) -> Int {
+  since.log_lines().count(line => line.contains("count rows"))
+}
+
+test "an exact count is kept until the table changes" with scenarios {
+  with_server(() => {
+    owner = set_up_table("10")
+    (ann, bo, since) =
+      (add_analyst(owner, "ann", "100"), add_analyst(owner, "bo", "0"), checkpoint())
+    expect ask(bo, "age > 60").status() == 402 and times_counted(since) == 0
+
+    // These are counted, but their answers can't be saved, so they aren't sent or charged for.
+    set_disk_fault(:full)
+    for predicate in ["age > 60", "age >= 61", "age < 10"] {
+      expect ask(ann, predicate).status() == 507
+    }
+
+    set_disk_fault(:ok)
+    wait(48h)
+    expect spent(ann) == "0.000" and times_counted(since) == 2
+    expect ask(ann, "not age <= 60").int_at("count") == 39 and times_counted(since) == 2
+
+    put_patients(log_in_owner(), 100, 200)
+    expect ask(ann, "age < 10").int_at("count") == 20 and times_counted(since) == 3
+
+    expect tasks.map_index(3, _ => ask(ann, "smoker")).all(reply => reply.status() == 200)
+    expect times_counted(since) == 4
+  })
+}
+
+// With `only: []` there are no faults, and just the order of the server's tasks changes. The rows
+// may be counted twice, if one request misses the cache just before another fills it.
+test "analysts who ask at the same moment share one answer and one charge" with scenarios {
+  with_server(() => {
+    owner = set_up_table("0.001")
+    analysts = ["ann", "bo", "cy"].map(name => add_analyst(owner, name, "1"))
+    phrasings = ["age > 60", "age >= 61", "60 < age"]
+    replies = simulate(only: [], () => tasks.map_index(3, at => ask(analysts[at], phrasings[at])))
+    expect replies.all(reply => reply.int_at("count") == replies[0].int_at("count"))
+    expect replies.count(reply => reply.json_at("repeated") == "false") == 1
+    expect analysts.map(analyst => spent(analyst)).sorted() == ["0.000", "0.000", "0.001"]
   })
 }
