@@ -3,6 +3,7 @@
 import server/store
 import ./counts { Exact }
 import ./epsilon { Amount, Cost }
+import ./noise
 
 pub data Budget { limit: Amount, spent: Amount = 0 } where spent <= limit
 
@@ -38,11 +39,25 @@ pub fn Ledger.set_limit(edit self, analyst: Str, limit: Amount) -> Budget? {
   budget
 }
 
+spec fn spent_by(ledger: Ledger, analyst: Str) -> Int {
+  ledger.budgets.row(analyst)?.spent.units else 0
+}
+
+spec fn can_pay(ledger: Ledger, analyst: Str, cost: Cost) -> Bool {
+  ledger.budgets.row(analyst) is some(budget)
+    and budget.spent.units + cost.units <= budget.limit.units
+}
+
 pub type Outcome = fresh(Answer) | repeated(Answer) | refused
 
 // The outcome of a question that needs no count, because it's been answered or can't be paid for.
 // Returns none for a new question that `analyst` can afford.
 pub fn Ledger.settled(self, analyst: Str, version: Int, key: Str, cost: Cost) -> Outcome? {
+  claim match @answers.row((version, key)) {
+    some(stored) => result == some(:repeated(stored))
+    none => if can_pay(self, analyst, cost) { result is none } else { result is some(:refused) }
+  }
+
   if @answers.get((version, key)) is some(answer) { return :repeated(answer) }
   if @budget_of(analyst).remaining() < cost { :refused } else { none }
 }
@@ -50,6 +65,37 @@ pub fn Ledger.settled(self, analyst: Str, version: Int, key: Str, cost: Cost) ->
 // Answers the question that `exact` was counted for. A new answer is drawn, stored and charged for
 // together.
 pub fn Ledger.answer(edit self, analyst: Str, exact: Exact) -> Outcome {
+  spec place = (exact.version, exact.key)
+
+  // A repeat gets the stored answer, whatever is left of the budget. A new question is answered
+  // exactly when its cost is available.
+  claim match (old @answers).row(place) {
+    some(stored) => result == :repeated(stored)
+    none => if can_pay(old self, analyst, exact.epsilon) {
+      result is :fresh(_)
+    } else {
+      result is :refused
+    }
+  }
+
+  // Only a new answer draws noise or costs anything, and it's stored as it's returned.
+  claim if result is :fresh(drawn) {
+    @answers.row(place) == some(drawn)
+      and drawn.epsilon == exact.epsilon
+      and spent_by(self, analyst) == spent_by(old self, analyst) + exact.epsilon.units
+      and @budgets.differs_only_at(old @budgets, analyst)
+  } else {
+    identical(self, old self)
+  }
+
+  claim if result is not :fresh(_) { noise.draw never called }
+  claim noise.draw.calls.size <= 1
+
+  // Nobody ends up having spent more than they were granted.
+  claim if @budgets.row(analyst) is some(after) {
+    (old @budgets).row(analyst) is some(before) and after.spent <= before.limit
+  }
+
   if @settled(analyst, exact.version, exact.key, exact.epsilon) is some(outcome) { return outcome }
 
   budget = @budget_of(analyst)

@@ -12,8 +12,17 @@ import server/saved_state
 import ./accounts
 import ./analysts
 import ./asking
+import ./counts
+import ./dataset
+import ./ledger
+import ./noise
 import ./state { database, owner_role }
 import ./table_routes
+
+// The only way from the rows to an analyst is through a count, its noise and then the ledger.
+claim never uses dataset.Dataset.count except [counts.count]
+claim never uses noise.draw except [counts.Exact.with_noise]
+claim never uses counts.Exact.with_noise except [ledger.Ledger.answer]
 
 fn add_routes(edit router: http.Router<Text>) {
   accounts.add_routes(edit router)

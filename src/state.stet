@@ -18,7 +18,7 @@ pub State is saved_state.Stored {
 
   fn rules(before: State, after: State, edit tx: Tx) {
     // A new table won't compile until it's listed here.
-    State { dataset, ledger: Ledger { budgets, answers: _ } } = after
+    State { dataset, ledger: Ledger { budgets, answers } } = after
     is_owner = tx.role >= owner_role
 
     has_same_contents = dataset.has_same_contents(before.dataset)
@@ -37,5 +37,22 @@ pub State is saved_state.Stored {
       (_, was, now) => is_owner or was?.limit == now?.limit,
     )
     tx.guard_rule("only the owner grants a budget", owner_grants)
+
+    answers_stay = answers.all_old_rows(before.ledger.answers, _ => false)
+    kept_answers_stay = tx.keeps_rule("a stored answer is never replaced or removed", answers_stay)
+    proved require kept_answers_stay
+
+    spending_adds_up = answers.totals_match(
+      before.ledger.answers,
+      key: answer => answer.paid_by,
+      amount: answer => answer.epsilon.units,
+      totals: budgets,
+      totals_before: before.ledger.budgets,
+      total: budget => budget.spent.units,
+    )
+
+    kept_spending =
+      tx.keeps_rule("an analyst is charged for just their new answers", spending_adds_up)
+    proved require kept_spending
   }
 }

@@ -1,0 +1,42 @@
+// These break the ledger's rules in `State.rules` on purpose, which only this module could do.
+import server/saved_state
+import ./state { State, owner_role }
+
+const answer = Answer { count: 7, epsilon: 0.1, paid_by: "ann" }
+
+fn Ledger.add_answer(edit self, key: Str) { @answers.put((1, key), answer) }
+
+fn Ledger.set_spent(edit self, analyst: Str, spent: Amount) {
+  @budgets.put(analyst, Budget { limit: 1, spent })
+}
+
+// Returns whether the rules let even the owner make this edit, once Ann has paid for one answer.
+fn is_allowed(make_edit: fn(edit Ledger)) -> Bool {
+  var before = State {}
+  before.ledger.add_answer("true")
+  before.ledger.set_spent("ann", 0.1)
+  var after = copy before, tx = saved_state.fake_tx("olive", Moment.epoch(), owner_role)
+  make_edit(edit after.ledger)
+  saved_state.run_rules(before, after, edit tx)
+  tx.broken_rule is none
+}
+
+test "a stored answer is never replaced or removed" {
+  expect not is_allowed(ledger => ledger.answers.put((1, "true"), Answer { ..answer, count: 8 }))
+  expect not is_allowed(ledger => {
+    ledger.answers.remove((1, "true"))
+    ledger.set_spent("ann", 0)
+  })
+}
+
+test "an analyst is charged for just their new answers" {
+  expect not is_allowed(ledger => ledger.add_answer("false"))
+  expect not is_allowed(ledger => ledger.set_spent("ann", each(0, 0.2)))
+
+  analyst = each("ann", "bo")
+  spent: Amount = each(0.1, 0.2, 0.3)
+  expect is_allowed(ledger => {
+    ledger.add_answer("false")
+    ledger.set_spent(analyst, spent)
+  }) == (analyst == "ann" and spent == 0.2)
+}
