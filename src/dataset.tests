@@ -1,3 +1,4 @@
+import ./predicates
 import ./samples { patient, patients }
 
 fn with_one_patient() -> Dataset {
@@ -48,4 +49,23 @@ test "a row has to have just the table's columns, each with one of its values" {
     status: 400,
     ..,
   }
+}
+
+type Age = Int where 0 <= it <= 120
+
+test "a count is of each id's latest row" (changes: List<(u8, Age?)>, limit: Age) {
+  var dataset = Dataset(), ages = Map<u8, Int>()
+  dataset.define(patients())
+  for (id, change) in changes {
+    if change is some(age) {
+      dataset.change_rows(Map.of_pairs([("{id}", patient(age))]), [])
+      ages[id] = age
+    } else {
+      dataset.change_rows(Map(), ["{id}"])
+      _ = ages.swap_remove(id)
+    }
+  }
+
+  key = predicates.read_key("age > {limit}", patients().columns)
+  expect dataset.count(key) == ages.count((_, age) => age > limit)
 }

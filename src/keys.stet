@@ -103,17 +103,50 @@ pub fn Key.matches(self, row: [Code]) -> Bool {
 pub fn either(keys: [Key], domains: [Span]) -> List<Condition>? {
   require not domains.is_empty(), keys.all(key => key.allowed.size == domains.size)
 
+  claim if result is some(joined) {
+    every row: [Int] {
+      if is_possible(row, domains) { passes(row, joined) == keys.any(key => key.selects(row)) }
+    }
+  }
+
   possible = keys.filter(key => not key.allowed[0].spans.is_empty())
   first = possible.first() else return [Condition { column: 0, allowed: Values.empty() }]
-  var conditions = first.conditions(), has_joined = false
-  for column in 0..domains.size {
-    if possible.all(key => key.allowed[column] == first.allowed[column]) { continue }
-    if has_joined { return none }
-    conditions[column].allowed = Values.of(possible.flat_map(key => key.allowed[column].spans))
-    has_joined = true
+  differs =
+    List.filled_by(domains.size, at => possible.any(key => key.allowed[at] != first.allowed[at]))
+  varying = differs.find(true) else 0
+  if differs[varying + 1..].has(true) { return none }
+
+  prove every key in possible {
+    every at in 0..domains.size { at == varying or key.allowed[at] == first.allowed[at] }
+  }
+
+  var conditions = first.conditions()
+  conditions[varying].allowed = allowed_by_any(possible, varying)
+  prove every row: [Int] {
+    if is_possible(row, domains) {
+      passes(row, conditions)
+        == (covers(conditions[varying].allowed.spans, row[varying])
+          and every at in 0..row.size { at == varying or covers(first.allowed[at].spans, row[at]) })
+    }
+  }
+
+  prove every row: [Int] {
+    if is_possible(row, domains) {
+      passes(row, conditions) == any key in possible { key.selects(row) }
+    }
   }
 
   conditions
+}
+
+fn allowed_by_any(keys: [Key], column: Size) -> Values {
+  require keys.all(key => column < key.allowed.size)
+
+  claim every code: Int {
+    covers(result.spans, code) == any key in keys { covers(key.allowed[column].spans, code) }
+  }
+
+  Values.of(keys.flat_map(key => key.allowed[column].spans))
 }
 
 // Two predicates have the same key exactly when no possible row tells them apart.
