@@ -1,10 +1,13 @@
 // These tests run the real server on a simulated network, disk and clock.
 import json
 import tasks
+import server/access_test { Customer }
+import server/request_search
 import server/scenarios {
   Checkpoint, Reply, TestClient, anonymous, as_user, checkpoint, kill, power_loss, set_disk_fault,
   start, wait,
 }
+import ./columns { Definition }
 import ./samples { patient, patients_json }
 
 fn with_server(scene: fn()) {
@@ -252,4 +255,126 @@ test "analysts who ask at the same moment share one answer and one charge" with 
     expect replies.count(reply => reply.json_at("repeated") == "false") == 1
     expect analysts.map(analyst => spent(analyst)).sorted() == ["0.000", "0.000", "0.001"]
   })
+}
+
+test "questions asked at the same moment can't overdraw a budget" with scenarios {
+  with_server(() => {
+    ann = add_analyst(set_up_table("1"), "ann", "2.5")
+    statuses = simulate(only: [], () => tasks.map_index(4, age => ask(ann, "age = {age}").status()))
+    expect statuses.sorted() == [200, 200, 402, 402] and spent(ann) == "2.000"
+  })
+}
+
+test "a question that races a change gets an answer for one version or the other" with scenarios {
+  with_server(() => {
+    owner = set_up_table("10")
+    ann = add_analyst(owner, "ann", "100")
+    counts = simulate(only: [], () => tasks.map_index(3, at => {
+      if at != 1 { return some(ask(ann, "true").int_at("count")) }
+      put_patients(owner, 100, 200)
+      none
+    })).filter_map(count => count)
+
+    latest = ask(ann, "true").int_at("count")
+    versions = Set.of(counts + [latest])
+    expect latest == 200 and Set.of([100, 200]).has_all(versions)
+    expect spent(ann) == "{versions.size * 10}.000"
+  })
+}
+
+// This runs many times, each with a crash, a power loss, a full disk or a failed sync at another
+// write. The noise is large, so a second draw would show.
+test "whatever fails, an answer that was sent is kept, and each is charged for once"
+    with scenarios {
+  with_server(() => {
+    ann = add_analyst(set_up_table("0.001"), "ann", "1")
+    asked = ["age > 60", "age >= 61", "smoker"]
+    replies = simulate(() => tasks.map_index(3, at => ask(ann, asked[at])))
+    retries = asked.map(predicate => ask(ann, predicate).int_at("count"))
+    for at, reply in replies {
+      if reply.end is :status(200) { expect reply.int_at("count") == retries[at] }
+    }
+
+    power_loss()
+    start([])
+    expect asked.map(predicate => ask(ann, predicate).int_at("count")) == retries
+    expect retries[0] == retries[1] and spent(ann) == "0.002"
+  })
+}
+
+type Step = ask(by_ann: Bool, formula: samples.Formula) | add_patient
+type Steps = List<Step> where it.size <= 12
+
+// The model knows nothing of keys. To it, a question is the possible rows that pass.
+test "a question is free exactly when an equivalent one has been answered" (steps: Steps)
+    with scenarios {
+  with_server(() => {
+    (owner, columns) = (log_in_owner(), samples.small().columns)
+    _ = owner.put("/table", json.encode(Definition { columns, epsilon: 0.001 }))
+    analysts = [add_analyst(owner, "ann", "0.004"), add_analyst(owner, "bo", "0.001")]
+    var answered = Map<List<Bool>, Int>(), left = [4, 1]
+    for number, step in steps {
+      :ask(by_ann, formula) = step else {
+        _ = owner.post(
+          "/rows",
+          json.object().object("put", json.object().put("p{number}", patient(1))).finish(),
+        )
+        answered.clear()
+        continue
+      }
+
+      who = if by_ann { 0 } else { 1 }
+      (reply, question) = (ask(analysts[who], formula.text()), formula.truth_table())
+      if reply.status() == 400 {
+        expect formula.has_alternatives(false) or formula.text().size > 8_000
+      } else if answered.get(question) is some(count) {
+        expect reply.int_at("count") == count and reply.json_at("repeated") == "true"
+      } else if left[who] == 0 {
+        expect reply.status() == 402
+      } else {
+        expect reply.json_at("repeated") == "false"
+        answered[question] = reply.int_at("count")
+        left[who] -= 1
+      }
+
+      expect analysts[who].get("/budget").json_at("remaining") == "0.00{left[who]}"
+    }
+  })
+}
+
+// An analyst with two keys, one of which the owner may revoke.
+fn set_up_customer(name: Str) -> Customer {
+  owner = log_in_owner()
+  for epsilon in ["0.200", "0.100"] {
+    _ = owner.put("/table", patients_json.replace("0.100", epsilon))
+  }
+
+  put_patients(owner, 0, 2)
+  _ = owner.post("/rows", `{"remove":["p0"]}`)
+  analyst = add_analyst(owner, name, "0.2")
+  _ = ask(analyst, "age > 60")
+  spare = new_key(owner, name)
+  Customer {
+    people: [analyst],
+    staff: [owner],
+    staff_only: ["/analysts/*", "PUT /table", "POST /rows", "POST /logout"],
+    leavers: [
+      (
+        using(spare, "{name}-spare"),
+        owner.new_request("DELETE", "/analysts/{name}/keys/{spare.text_at("id")}", ""),
+      ),
+    ],
+  }
+}
+
+// This finds each route by itself, and fails if one analyst can see or change what's another's.
+test "each route keeps analysts apart" with scenarios {
+  set_time_limit(5m)
+  access_test.run(with_server, set_up_customer)
+}
+
+// This sends thousands of generated requests, and fails if one breaks a rule in state.stet, causes
+// a panic or gets a 500.
+test "no sequence of requests breaks a rule" (seed: request_search.Seed) with scenarios {
+  request_search.run(with_server, seed, set_up_customer)
 }

@@ -59,10 +59,5 @@ test "a key selects the rows that the filter library says its predicate does" (
     return
   }
 
-  filter = filters.parse(predicate)
-  for row in samples.small_rows() {
-    record =
-      Map.of_pairs(List.filled_by(3, at => (copy columns[at].name(), columns[at].value(row[at]))))
-    expect some(key.matches(row)) == filter.matches(record)
-  }
+  expect samples.small_rows().map(row => key.matches(row)) == formula.truth_table()
 }

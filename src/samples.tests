@@ -1,4 +1,5 @@
 // A table of patients, for the tests of other modules.
+import filters
 import json
 import ./columns { Definition }
 import ./dataset { Cells }
@@ -74,6 +75,19 @@ pub fn Formula.text(self) -> Text {
       parts.map(part => "({part.text()})").join(" or ")
     }
   }
+}
+
+// Whether each of `small_rows` passes, according to the filter library.
+pub fn Formula.truth_table(self) -> List<Bool> {
+  filter = filters.parse(@text())
+  small_rows().map(row => {
+    record = filters.Record.of_pairs([
+      ("age", :int(row[0])),
+      ("region", :text(Region.all[row[1]].name)),
+      ("smoker", :bool(row[2] == 1)),
+    ])
+    filter.matches(record) else panic("the record has every field")
+  })
 }
 
 // True if it has an `or`, or an `and` that's negated. Only those can be refused.
