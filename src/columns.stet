@@ -60,17 +60,27 @@ pub fn Column.value(self, code: Code) -> filters.Value {
   }
 }
 
-// The code for a row's cell, or none if the column can't hold it.
-pub fn Column.code(self, cell: json.Tree) -> Code? {
-  match self {
+// Reads one column's cells. It's made once for a batch of rows, since searching a category's list
+// for each cell would hold up every other change.
+pub type CellReader { pub readonly column: Column, label_codes: Map<Text, Code> }
+
+pub fn CellReader.new(column: Column) -> CellReader {
+  var label_codes = Map<Text, Code>()
+  if column is :category(category) {
+    for code, label in category.values { label_codes[label] = code }
+  }
+
+  CellReader { column, label_codes }
+}
+
+// The code for a cell, or none if the column can't hold it.
+pub fn CellReader.code(self, cell: json.Tree) -> Code? {
+  match @column {
     :integer(column) => {
       number = try cell.as_int()
       if column.min <= number <= column.max { number } else { none }
     }
-    :category(column) => {
-      text = try cell.as_text()
-      Code.of(try column.values.find_where(label => label == text))
-    }
+    :category(_) => @label_codes.get(try cell.as_text())
     :boolean(_) => if try cell.as_bool() { 1 } else { 0 }
   }
 }

@@ -2,7 +2,7 @@
 import error
 import json
 import server/store
-import ./columns { Columns, Definition }
+import ./columns { CellReader, Definition }
 import ./keys { Key }
 import ./values { Code }
 
@@ -60,7 +60,7 @@ pub fn Dataset.define(edit self, take definition: Definition) {
 // Adds or replaces the rows of `put`, and removes those of `remove`. If a row is invalid, this
 // fails partway, and relies on the store to discard the change.
 pub fn Dataset.change_rows(edit self, put: Map<RowId, Cells>, remove: [RowId]) {
-  definition = @defined()
+  readers = @defined().columns.map(column => CellReader(column))
   var has_changed = false
   for id in remove {
     if put.has(id) { fail invalid("put.{id}", "is also being removed") }
@@ -71,7 +71,7 @@ pub fn Dataset.change_rows(edit self, put: Map<RowId, Cells>, remove: [RowId]) {
   }
 
   for id, cells in put {
-    row = read_row(id, cells, definition.columns)
+    row = read_row(id, cells, readers)
     if @rows.get(id) != some(row) {
       @rows.put(id, row)
       has_changed = true
@@ -81,14 +81,14 @@ pub fn Dataset.change_rows(edit self, put: Map<RowId, Cells>, remove: [RowId]) {
   if has_changed { @version += 1 }
 }
 
-fn read_row(id: Str, cells: Cells, columns: Columns) -> Row {
-  codes = columns.map(column => {
-    cell = cells.get(column.name()) else fail invalid("put.{id}.{column.name()}", "is missing")
-    column.code(cell)
-      else fail invalid("put.{id}.{column.name()}", "isn't one of the column's values")
+fn read_row(id: Str, cells: Cells, readers: [CellReader]) -> Row {
+  codes = readers.map(reader => {
+    name = reader.column.name()
+    cell = cells.get(name) else fail invalid("put.{id}.{name}", "is missing")
+    reader.code(cell) else fail invalid("put.{id}.{name}", "isn't one of the column's values")
   })
 
-  if cells.size > columns.size {
+  if cells.size > readers.size {
     fail invalid("put.{id}", "has a column that the table doesn't")
   }
 

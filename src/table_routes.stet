@@ -13,9 +13,12 @@ pub fn add_routes(edit router: http.Router<Text>) {
     group => group.read("GET /table", show),
   )
 
-  router.with(http.Options { max_body: 4 << 20, cpu: 2s }, group => {
+  router.with(http.Options { max_body: 1_000_000, cpu: 2s }, group => {
     // allow(mass-assignment): the owner sets every part of the definition.
     group.write("PUT /table", define)
+  })
+
+  router.with(http.Options { max_body: 4_000_000, cpu: 2s }, group => {
     group.write("POST /rows", change_rows)
   })
 }
