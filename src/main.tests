@@ -48,6 +48,18 @@ test "the owner grants a budget, and nobody else can" with scenarios {
   })
 }
 
+test "a new password ends the owner's sessions, and leaves analysts' keys working" with scenarios {
+  with_server(() => {
+    (owner, thief) = (log_in_owner(), log_in_owner())
+    ann = add_analyst(owner, "ann", "1")
+    change = `{"password":"a long password","new_password":"another long one"}`
+    expect ann.post("/password", change).status() == 401
+    renewed = as_user("olive").with_login(owner.post("/password", change))
+    expect renewed.get("/analysts").status() == 200 and thief.get("/analysts").status() == 401
+    expect ann.get("/budget").status() == 200
+  })
+}
+
 test "the owner defines the table, and that outlasts a crash" with scenarios {
   with_server(() => {
     owner = log_in_owner()
@@ -357,7 +369,7 @@ fn set_up_customer(name: Str) -> Customer {
   Customer {
     people: [analyst],
     staff: [owner],
-    staff_only: ["/analysts/*", "PUT /table", "POST /rows", "POST /logout"],
+    staff_only: ["/analysts/*", "PUT /table", "POST /rows", "POST /logout", "POST /password"],
     leavers: [
       (
         using(spare, "{name}-spare"),
