@@ -1,0 +1,106 @@
+#!/usr/bin/env python3
+"""Runs the built server with real sockets, files and randomness, at its largest sizes.
+
+It's started in an empty folder, with the program's path in PROGRAM and a free port in PORT.
+"""
+import http.client
+import json
+import os
+import subprocess
+from concurrent.futures import ThreadPoolExecutor
+
+OWNER = {"name": "olive", "password": "a long password"}
+BATCH = 10_000
+BATCHES = 100
+
+
+def start():
+    settings = dict(os.environ, OWNER_NAME=OWNER["name"], OWNER_PASSWORD=OWNER["password"])
+    server = subprocess.Popen([os.environ["PROGRAM"]], env=settings, stdout=subprocess.PIPE)
+    assert server.stdout.readline(), "the server didn't start"
+    return server
+
+
+def call(token, method, path, body=None, status=200):
+    headers = {"content-type": "application/json"}
+    if token:
+        headers["authorization"] = f"Bearer {token}"
+    connection = http.client.HTTPConnection("127.0.0.1", int(os.environ["PORT"]), timeout=60)
+    text = None if body is None else json.dumps(body, separators=(",", ":"))
+    connection.request(method, path, text, headers)
+    response = connection.getresponse()
+    reply = json.load(response)
+    connection.close()
+    assert response.status == status, (method, path, response.status, reply)
+    return reply
+
+
+def ask(key, predicate, status=200):
+    return call(key, "POST", "/counts", {"predicate": predicate}, status)
+
+
+def add_analyst(owner, name, budget):
+    call(owner, "PUT", f"/analysts/{name}", {"budget": budget})
+    return call(owner, "POST", f"/analysts/{name}/keys", {}, 201)["key"]
+
+
+def try_widest_table(owner):
+    labels = [f"{n:03}" for n in range(1_000)]
+    columns = [{"type": "category", "name": f"c{n}", "values": labels} for n in range(99)]
+    row = {column["name"]: "999" for column in columns} | {"n": 0}
+    columns.append({"type": "integer", "name": "n", "min": -10**15, "max": 10**15})
+    call(owner, "PUT", "/table", {"columns": columns, "epsilon": 1})
+    ids = [f"p{n}" for n in range(3_300)]  # This is close to the 4 MB that a batch may have.
+    call(owner, "POST", "/rows", {"put": {id: row for id in ids}})
+
+    key = add_analyst(owner, "wide", 1)
+    longest = "n in (" + ", ".join(str(2 * n) for n in range(1_425)) + ")"
+    assert len(longest) == 8_000
+    first = ask(key, longest)
+    assert len(first["key"]) == 8_000 and abs(first["count"] - len(ids)) < 40
+    assert ask(key, first["key"]) == first | {"repeated": True, "charged": 0}
+    ask(key, longest + " ", 400)
+    call(owner, "POST", "/rows", {"remove": ids})
+
+
+def load_patients(owner):
+    age = {"type": "integer", "name": "age", "min": 0, "max": 120}
+    call(owner, "PUT", "/table", {"columns": [age], "epsilon": 0.01})
+    for batch in range(BATCHES):
+        call(owner, "POST", "/rows", {"put": {f"p{batch}-{n}": {"age": n % 100} for n in range(BATCH)}})
+
+
+def race(keys):
+    """Has each analyst ask ten questions at once, and returns the one count that each question got."""
+    asked = [(key, age) for age in range(10) for key in keys]
+    with ThreadPoolExecutor(16) as pool:
+        replies = list(pool.map(lambda pair: ask(pair[0], f"age = {pair[1]}"), asked))
+    assert sum(not reply["repeated"] for reply in replies) == 10
+    counts = {reply["key"]: reply["count"] for reply in replies}
+    assert all(reply["count"] == counts[reply["key"]] for reply in replies)
+
+    # At this epsilon, the odds of noise over 3,000 are e^-30, and of none in ten draws are less.
+    noise = [count - BATCH * BATCHES // 100 for count in counts.values()]
+    assert any(noise) and max(map(abs, noise)) < 3_000, noise
+    return counts
+
+
+server = start()
+try:
+    owner = call(None, "POST", "/login", OWNER)["token"]
+    try_widest_table(owner)
+    load_patients(owner)
+    keys = [add_analyst(owner, f"analyst{n}", 1) for n in range(4)]
+    counts = race(keys)
+
+    server.kill()
+    server.wait()
+    server = start()
+    penniless = add_analyst(owner, "penniless", 0)
+    assert {key: ask(penniless, key)["count"] for key in counts} == counts
+    assert sum(round(call(key, "GET", "/budget")["spent"] * 100) for key in keys) == 10
+
+    server.terminate()
+    assert server.wait(timeout=30) == 0, "the server didn't stop cleanly"
+finally:
+    server.kill()
