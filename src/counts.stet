@@ -38,4 +38,8 @@ pub fn count(request: Request, state: Frozen<State>, question: Question) -> Exac
 }
 
 // It can be negative. Raising it to 0 would bias an analyst's sums.
-pub fn Exact.with_noise(self) -> Int { @count + noise.draw(@epsilon) }
+pub fn Exact.with_noise(self) -> Int {
+  claim any noise.draw(cost) returned drawn { cost == @epsilon and result == @count + drawn }
+
+  @count + noise.draw(@epsilon)
+}
