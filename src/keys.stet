@@ -190,7 +190,7 @@ proof fn same_rows_same_key(a: Key, b: Key) {
         covers(a.allowed[at].spans, code) == covers(b.allowed[at].spans, code)
       } by {
         allows_as_much(a, b, at, code)
-        allows_as_much(b, a, at, code)
+        allows_as_much(b, a, at, code)  // The same holds the other way around.
       }
 
       values.same_codes_same_values(a.allowed[at], b.allowed[at])

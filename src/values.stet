@@ -35,7 +35,6 @@ pub fn Values.of(spans: [Span]) -> Values {
   rising = spans.sorted_by(span => span.low)
   var merged = List<Span>()
   for at, span in rising {
-    invariant are_apart(merged)
     invariant every code: Int { covers(merged, code) == covers(rising[..at], code) }
     invariant every done in merged {
       every i in at..rising.size { done.low <= rising[i].low }
@@ -69,7 +68,6 @@ pub fn Values.complement(self, domain: Span) -> Values {
     invariant are_apart(gaps) and domain.low <= next
     invariant every gap in gaps { gap.high + 1 < next }
     invariant every i in 0..at { @spans[i].high < next }
-    invariant every i in at..@spans.size { next == domain.low or next < @spans[i].low }
     invariant every code: Int {
       covers(gaps, code)
         == (domain.low <= code < next and code <= domain.high and not covers(@spans, code))
@@ -92,6 +90,8 @@ pub proof fn same_codes_same_values(a: Values, b: Values) {
 
   spans_are_in(a.spans, b.spans)
   spans_are_in(b.spans, a.spans)
+
+  // Both lists rise and have the same spans, so they're the same list.
   same_members_sorted(a.spans, b.spans, (x, y) => x.low < y.low)
 }
 
@@ -110,7 +110,5 @@ proof fn span_is_in(a: [Span], b: [Span], span: Span) {
   claim b.has(span)
 
   prove covers(a, span.low) and not covers(a, span.low - 1) and not covers(a, span.high + 1)
-  prove covers(b, span.low) and not covers(b, span.low - 1) and not covers(b, span.high + 1)
   prove every other in b { not covers(b, other.high + 1) }
-  prove every other in b { not covers(a, other.high + 1) }
 }
