@@ -10,6 +10,9 @@
   Here `age < 18 or age > 60` is answered, and `age > 60 or smoker` is refused at no cost. Telling
   whether two free formulas are equivalent can take exponential time, and missing an equivalence
   would draw fresh noise.
+- **Must side channels be closed too?** The spec only protects counts. Since a change to the table makes
+  old questions new, an analyst can tell for free when it has changed, so the owner should change rows
+  in batches. A new question's response time also depends on the rows, and isn't padded.
 
 ## Rules that must always hold
 1. Rephrasing a question doesn't make it new. Predicates that select the same possible rows have one
@@ -21,5 +24,28 @@
 4. A repeated question costs nothing, even to someone whose budget is gone.
 5. A new question is refused unless its cost is available, and is charged exactly once. Nobody
    spends more than the owner granted.
-6. No row and no exact count ever leaves the service.
+6. No row and no exact count ever reaches an analyst.
 7. Only the owner changes the table or grants a budget.
+
+## Other rules
+- Equivalence goes by the columns' declared ranges and values, and never by the rows. With ages up to
+  120, `age < 200` is the same question as `true`.
+- A predicate that no row could pass has the key `false`, and is paid for like any other.
+- A predicate that names an unknown column, or tests equality with a value that a category lacks, gets
+  400. No refusal costs anything.
+- Sending rows that are already there, or changing only the epsilon, makes no new version. A stored
+  answer keeps the epsilon that it was drawn with.
+- A new version makes every question new, but refills no budget. Analysts aren't told its number, which
+  could give away the number of rows. The owner is told both.
+- A question that overlaps a change is answered, and charged, for either the old version or the new one.
+- Answers to old versions are kept as the record of what was spent, but aren't served.
+- A budget belongs to the analyst's name, and all of their keys share it. It can't be set below what's
+  been spent (409). Analysts can't be deleted, so revoke their keys instead.
+- Restoring an older backup forgets later answers and charges, so those questions would draw fresh noise.
+- Every row has a value in every column. A batch that both puts and removes an id gets 400.
+- An epsilon is from 0.001 to 10, and a budget from 0 to 1,000,000, each with up to three decimal places.
+- A predicate and its key may each have 8,000 bytes, and a predicate may nest 100 deep.
+- A definition may have 1 MB and 100 columns, a category 1,000 values of 64 bytes, and an integer a range
+  within ±10^15. A batch may have 4 MB and 10,000 rows, with ids of 128 bytes.
+- A column's name is a lower-case word, and an analyst's has lower-case letters, digits, `_` and `-`. Each
+  may have 64 bytes.
