@@ -17,6 +17,9 @@ pub type Exact {
   count: Size,
 }
 
+// The exact count, for claims. No code can call this.
+pub spec fn Exact.number(self) -> Int { @count }
+
 data CacheKey is Json { version: Int, key: Text }
 
 // The cache serves those who ask a new question at the same time, or ask it again after its answer
@@ -39,6 +42,7 @@ pub fn count(request: Request, state: Frozen<State>, question: Question) -> Exac
 
 // It can be negative. Raising it to 0 would bias an analyst's sums.
 pub fn Exact.with_noise(self) -> Int {
+  claim noise.draw.calls.size == 1
   claim any noise.draw(cost) returned drawn { cost == @epsilon and result == @count + drawn }
 
   @count + noise.draw(@epsilon)

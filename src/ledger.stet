@@ -82,14 +82,22 @@ pub fn Ledger.answer(edit self, analyst: Str, exact: Exact) -> Outcome {
   claim if result is :fresh(drawn) {
     @answers.row(place) == some(drawn)
       and drawn.epsilon == exact.epsilon
+      and drawn.paid_by == analyst
+      and @answers.differs_only_at(old @answers, place)
       and spent_by(self, analyst) == spent_by(old self, analyst) + exact.epsilon.units
       and @budgets.differs_only_at(old @budgets, analyst)
   } else {
     identical(self, old self)
   }
 
-  claim if result is not :fresh(_) { noise.draw never called }
-  claim noise.draw.calls.size <= 1
+  // A new answer is the exact count plus one draw of noise, at the epsilon that it's charged.
+  claim noise.draw.calls.size == if result is :fresh(_) { 1 } else { 0 }
+  claim noise.draw.calls.size <= 1  // This holds even of a call that panics.
+  claim if result is :fresh(answer) {
+    any noise.draw(cost) returned drawn {
+      cost == answer.epsilon and answer.count == exact.number() + drawn
+    }
+  }
 
   // Nobody ends up having spent more than they were granted.
   claim if @budgets.row(analyst) is some(after) {
