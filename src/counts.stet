@@ -26,12 +26,28 @@ data CacheKey is Json { version: Int, key: Text }
 // couldn't be saved. An entry can't go stale, since a change to the table moves on to other keys.
 // `question` has to have been read with the columns of `state`.
 pub fn count(request: Request, state: Frozen<State>, question: Question) -> Exact {
+  claim if succeeds {
+    result.version == state.dataset.version
+      and result.key == question.text
+      and state.dataset.definition?.epsilon == result.epsilon
+  }
+
+  // The number is what the cache has for this version and this key.
+  claim if succeeds {
+    any cached.any_answer<CacheKey, Size>(_, _, cached_as, _) returned number {
+      cached_as.version == result.version and cached_as.key == result.key and number == result.count
+    }
+  }
+
   (version, epsilon) = (state.dataset.version, state.dataset.defined().epsilon)
   rows = cached.any_answer(
     "exact_counts",
     forever,
     CacheKey { version, key: question.text },
     () => {
+      // What goes into the cache is the count for that version and that key.
+      claim if succeeds { result == state.dataset.selected(question.key) }
+
       logging.info("count rows", [("version", "{version}")])
       saved_state.read(request, state, seen => seen.dataset.count(question.key))
     },

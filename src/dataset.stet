@@ -29,10 +29,29 @@ pub fn Dataset.new() -> Dataset { Dataset {} }
 
 pub fn Dataset.size(self) -> Size { @rows.size() }
 
-// The exact number of rows that `key` selects. It reads every row.
+// The exact number of rows that `key` selects, for claims. No code can call this.
+pub spec fn Dataset.selected(self, key: Key) -> Int { selected_in(@rows.contents(), key) }
+
+spec fn selected_in(rows: SpecMap<Text, Row>, key: Key) -> Int {
+  rows.entry_list().count(entry => key.selects(entry.value.codes))
+}
+
+// It reads every row.
 pub fn Dataset.count(self, key: Key) -> Size {
+  claim result == @selected(key)
+
   var count = 0
+
+  // These are the rows that the walk has still to give, though not in its order.
+  spec var left = @rows.contents()
   for row in @rows.all() {
+    invariant every id: Text { left.get(id) == _rest.rows_left().get(id) }
+    invariant count + selected_in(left, key) == @selected(key)
+
+    prove left.get(row.key()) == some(row.value())
+    prove selected_in(left.without(row.key()), key)
+      == selected_in(left, key) - (if key.selects(row.value().codes) { 1 } else { 0 })
+    spec left = left.without(row.key())
     if key.matches(row.value().codes) { count += 1 }
   }
 

@@ -69,3 +69,53 @@ test "a count is of each id's latest row" (changes: List<(u8, Age?)>, limit: Age
   key = predicates.read_key("age > {limit}", patients().columns)
   expect dataset.count(key) == ages.count((_, age) => age > limit)
 }
+
+type Id = Int where 0 <= it < 12
+type SmallRow = Int where 0 <= it < 48  // a position in `samples.small_rows`
+type SmallBatch = List<(Id, SmallRow?)>
+
+// The model has no codes or keys. It asks the filter library about each row's values.
+test "a count over all the columns is of the rows that the filter library passes" (
+  batches: List<SmallBatch>,
+  formula: samples.Formula,
+) {
+  var dataset = Dataset(), model = Map<Id, SmallRow>()
+  dataset.define(samples.small())
+  for batch in batches {
+    (was, version) = (copy model, dataset.version)
+    var put = Map<RowId, Cells>(), remove = List<RowId>()
+    for id, change in Map.of_pairs(batch) {
+      if change is some(row) {
+        put["{id}"] = samples.small_cells(row)
+        model[id] = row
+      } else {
+        remove.push("{id}")
+        _ = model.swap_remove(id)
+      }
+    }
+
+    dataset.change_rows(put, remove)
+    expect (dataset.version == version) == (model == was)
+  }
+
+  // predicates.tests has the ones that are refused.
+  key = predicates.read_key(formula.text(), samples.small().columns) catch _ { return }
+  passes = formula.truth_table()
+  expect dataset.count(key) == model.count((_, row) => passes[row])
+}
+
+test "each possible row is counted by its own values, and by no others" {
+  var dataset = Dataset()
+  dataset.define(samples.small())
+  rows = samples.small_rows()
+  for at in 0..rows.size {
+    copies = List.filled_by(at + 1, n => (RowId("{at}-{n}"), samples.small_cells(at)))
+    dataset.change_rows(Map.of_pairs(copies), [])
+  }
+
+  for at, row in rows {
+    region = samples.Region.all[row[1]].name
+    predicate = "age = {row[0]} and region = '{region}' and smoker = {row[2] == 1}"
+    expect dataset.count(predicates.read_key(predicate, samples.small().columns)) == at + 1
+  }
+}

@@ -15,8 +15,8 @@ pub fn patients() -> Definition {
   json.try_decode<Definition>(patients_json) else panic("the sample is valid")
 }
 
-pub fn patient(age: Int, region: Str = "north") -> Cells {
-  cells = json.object().put("age", age).put("region", region).put("smoker", false).finish()
+pub fn patient(age: Int, region: Str = "north", smokes: Bool = false) -> Cells {
+  cells = json.object().put("age", age).put("region", region).put("smoker", smokes).finish()
   json.try_decode<Cells>(cells) else panic("that's an object")
 }
 
@@ -27,6 +27,12 @@ pub fn small() -> Definition {
 
 pub fn small_rows() -> List<List<Code>> {
   List.filled_by(6 * 4 * 2, at => [at / 8, at / 2 % 4, at % 2])
+}
+
+// The row at this position in `small_rows`, as the owner would send it.
+pub fn small_cells(at: Int) -> Cells {
+  row = small_rows()[at]
+  patient(row[0], Region.all[row[1]].name, row[2] == 1)
 }
 
 pub table Operator | sign: Str {
