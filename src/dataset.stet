@@ -76,12 +76,27 @@ pub fn Dataset.define(edit self, take definition: Definition) {
   @definition = Frozen.of(definition)
 }
 
+spec fn Dataset.has_rows_of(self, other: Dataset) -> Bool {
+  every id: Text { @rows.row(id) == other.rows.row(id) }
+}
+
 // Adds or replaces the rows of `put`, and removes those of `remove`. If a row is invalid, this
 // fails partway, and relies on the store to discard the change.
 pub fn Dataset.change_rows(edit self, put: Map<RowId, Cells>, remove: [RowId]) {
+  claim identical(@definition, old @definition) and @rows.has_same_origin(old @rows)
+  claim if succeeds {
+    @version == old @version + (if @has_rows_of(old self) { 0 } else { 1 })
+  }
+
   readers = @defined().columns.map(column => CellReader(column))
   var has_changed = false
   for id in remove {
+    invariant has_changed == not @has_rows_of(old self)
+    invariant every other: Text {
+      @rows.row(other) == (old @rows).row(other)
+        or (@rows.row(other) is none and not put.has(other))
+    }
+
     if put.has(id) { fail invalid("put.{id}", "is also being removed") }
     if @rows.has(id) {
       @rows.remove(id)
@@ -90,6 +105,13 @@ pub fn Dataset.change_rows(edit self, put: Map<RowId, Cells>, remove: [RowId]) {
   }
 
   for id, cells in put {
+    invariant has_changed == not @has_rows_of(old self)
+
+    // No id is edited twice, so a later edit can't undo an earlier one.
+    invariant every other: RowId {
+      if _rest.has(other) { @rows.row(other) == (old @rows).row(other) }
+    }
+
     row = read_row(id, cells, readers)
     if @rows.get(id) != some(row) {
       @rows.put(id, row)

@@ -30,7 +30,9 @@ pub State is saved_state.Stored {
     // draw fresh noise.
     version_follows =
       dataset.version == before.dataset.version + (if has_same_contents { 0 } else { 1 })
-    tx.guard_rule("the table gets a new version exactly when it changes", version_follows)
+    kept_version =
+      tx.keeps_rule("the table gets a new version exactly when it changes", version_follows)
+    proved require kept_version
 
     owner_grants = budgets.all_changes(
       before.ledger.budgets,
