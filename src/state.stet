@@ -24,7 +24,8 @@ pub State is saved_state.Stored {
     has_same_contents = dataset.has_same_contents(before.dataset)
     owner_edits =
       is_owner or (has_same_contents and dataset.definition == before.dataset.definition)
-    tx.guard_rule("only the owner changes the table", owner_edits)
+    kept_edits = tx.keeps_rule("only the owner changes the table", owner_edits)
+    proved require kept_edits
 
     // A version that stood still would serve stale counts, and one that moved for no reason would
     // draw fresh noise.
@@ -38,7 +39,8 @@ pub State is saved_state.Stored {
       before.ledger.budgets,
       (_, was, now) => is_owner or was?.limit == now?.limit,
     )
-    tx.guard_rule("only the owner grants a budget", owner_grants)
+    kept_grants = tx.keeps_rule("only the owner grants a budget", owner_grants)
+    proved require kept_grants
 
     answers_stay = answers.all_old_rows(before.ledger.answers, _ => false)
     kept_answers_stay = tx.keeps_rule("a stored answer is never replaced or removed", answers_stay)
