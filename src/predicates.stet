@@ -1,9 +1,9 @@
 // Reads an analyst's predicate, such as `age > 60 and region = "north"`, as a key.
-import decimal { Unbounded }
 import error
-import filters { Comparison, Filter, Operand, Value }
+import filters { Filter, Value }
 import ./columns { Column, Columns }
 import ./keys { Condition, Key }
+import ./numbers
 import ./values { Span, Values }
 
 // Fails with 400 if the predicate isn't valid for these columns.
@@ -87,53 +87,19 @@ fn labels_passing(test: Filter, column: Column) -> Values {
 
 // The integers of `domain` that pass `test`.
 fn numbers_passing(test: Filter, domain: Span) -> Values {
-  Values.of(match test {
-    :compare(_, comparison, :value(value)) => span_passing(comparison, value, domain)
-    :compare(:value(value), comparison, _) => span_passing(mirrored(comparison), value, domain)
-    :one_of(_, listed) => listed.flat_map(value => span_passing(:equal, value, domain))
+  spans = match test {
+    :compare(_, comparison, :value(value)) => numbers.span_passing(:left, comparison, value, domain)
+    :compare(:value(value), comparison, _) =>
+      numbers.span_passing(:right, comparison, value, domain)
+    :one_of(_, listed) =>
+      listed.flat_map(value => numbers.span_passing(:left, :equal, value, domain))
     else => panic("only a comparison with a value gets here")
-  })
-}
-
-// The comparison that means the same once its sides are swapped, if it compares numbers.
-table mirrored(comparison: Comparison) -> Comparison {
-  :less     => :greater
-  :at_most  => :at_least
-  :greater  => :less
-  :at_least => :at_most
-  else      => comparison
-}
-
-// The integers of `domain` that compare so with `value`, as one span or none.
-fn span_passing(comparison: Comparison, value: Value, domain: Span) -> List<Span> {
-  number = match value {
-    :int(n) => Unbounded.of_int(n)
-    :decimal(n) => n
-    else => fail invalid("a column is compared with a value of another type")
+  } catch mismatch {
+    fail invalid(match mismatch {
+      :not_a_number => "a column is compared with a value of another type"
+      :only_for_text => "only a category can be searched as text"
+    })
   }
 
-  at_least = first_where(domain, code => Unbounded.of_int(code).compare(number) >= 0)
-  above = first_where(domain, code => Unbounded.of_int(code).compare(number) > 0)
-  (low, high) = match comparison {
-    :equal => (at_least, above - 1)
-    :less => (Int(domain.low), at_least - 1)
-    :at_most => (Int(domain.low), above - 1)
-    :greater => (above, Int(domain.high))
-    :at_least => (at_least, Int(domain.high))
-    :contains | :starts_with | :like => fail invalid("only a category can be searched as text")
-  }
-
-  if low <= high { [Span { low, high }] } else { [] }
-}
-
-// The first code from which `holds` is true, or one past the end if there's none. A search needs no
-// arithmetic on the analyst's number, which may be 60.5 or 1e999.
-fn first_where(domain: Span, holds: fn(Int) -> Bool) -> Int {
-  var low: Int = domain.low, high: Int = domain.high + 1
-  while low < high {
-    middle = low + (high - low) / 2
-    if holds(middle) { high = middle } else { low = middle + 1 }
-  }
-
-  low
+  Values.of(spans)
 }
