@@ -42,8 +42,18 @@ pub fn Column.name(self) -> Str {
   }
 }
 
-// The codes that a row may have here. A category's is its position, and false and true are 0 and 1.
+// True if a row may have `code` here. A category's is its position, and false and true are 0 and 1.
+pub spec fn Column.has(self, code: Int) -> Bool {
+  match self {
+    :integer(column) => column.min <= code <= column.max
+    :category(column) => 0 <= code < column.values.size
+    :boolean(_) => code == 0 or code == 1
+  }
+}
+
 pub fn Column.domain(self) -> Span {
+  claim every code: Int { @has(code) == (result.low <= code <= result.high) }
+
   match self {
     :integer(column) => Span { low: column.min, high: column.max }
     :category(column) => Span { low: 0, high: column.values.size - 1 }

@@ -103,6 +103,7 @@ pub fn Key.matches(self, row: [Code]) -> Bool {
 pub fn either(keys: [Key], domains: [Span]) -> List<Condition>? {
   require not domains.is_empty(), keys.all(key => key.allowed.size == domains.size)
 
+  claim if result is some(joined) { are_within(joined, domains) }
   claim if result is some(joined) {
     every row: [Int] {
       if is_possible(row, domains) { passes(row, joined) == keys.any(key => key.selects(row)) }
@@ -179,7 +180,7 @@ pub proof fn a_key_is_its_own_key(conditions: [Condition], domains: [Span]) {
   same_rows_same_key(canonicalize(key.conditions(), domains), key)
 }
 
-proof fn same_rows_same_key(a: Key, b: Key) {
+pub proof fn same_rows_same_key(a: Key, b: Key) {
   require a.allowed.size == b.allowed.size
 
   claim if every row: [Int] { a.selects(row) == b.selects(row) } { a == b }

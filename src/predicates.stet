@@ -2,16 +2,32 @@
 import error
 import filters { Filter, Value }
 import ./columns { Column, Columns }
-import ./keys { Condition, Key }
+import ./keys { Condition, Key, are_within, is_possible, passes }
+import ./meaning { accepts, could_hold, label_passes, number_passes }
 import ./numbers
-import ./values { Span, Values }
+import ./values { Span, Values, covers }
 
 // Fails with 400 if the predicate isn't valid for these columns.
 pub fn read_key(predicate: Str, columns: Columns) -> Key {
-  keys.canonicalize(conditions_of(filters.parse(predicate), false, columns), domains_of(columns))
+  key_for(filters.parse(predicate), columns)
 }
 
-fn domains_of(columns: Columns) -> List<Span> { columns.map(column => column.domain()) }
+pub fn key_for(filter: Filter, columns: Columns) -> Key {
+  claim if succeeds {
+    result.allowed.size == columns.size and every row: [Int] {
+      result.selects(row) == (could_hold(columns, row) and accepts(filter, columns, row))
+    }
+  }
+
+  keys.canonicalize(conditions_of(filter, false, columns), domains_of(columns))
+}
+
+fn domains_of(columns: Columns) -> List<Span> {
+  claim result.size == columns.size
+  claim every row: [Int] { is_possible(row, result) == could_hold(columns, row) }
+
+  columns.map(column => column.domain())
+}
 
 fn invalid(take reason: error.Sentence) -> error.Error {
   error.bad_request(reason, code: "bad_predicate")
@@ -19,6 +35,18 @@ fn invalid(take reason: error.Sentence) -> error.Error {
 
 // The parser limits how deep this recurses.
 fn conditions_of(filter: Filter, is_negated: Bool, columns: Columns) -> List<Condition> {
+  claim if succeeds {
+    every condition in result { condition.column < columns.size }
+  }
+
+  claim if succeeds {
+    every row: [Int] {
+      if could_hold(columns, row) {
+        passes(row, result) == (accepts(filter, columns, row) != is_negated)
+      }
+    }
+  }
+
   match filter {
     :all_of(parts) => join(parts, needs_all: not is_negated, is_negated, columns)
     :any_of(parts) => join(parts, needs_all: is_negated, is_negated, columns)
@@ -50,17 +78,63 @@ fn conditions_of(filter: Filter, is_negated: Bool, columns: Columns) -> List<Con
 
 // Joins `parts` by `and` if `needs_all`, and otherwise by `or`. `is_negated` applies to each part.
 fn join(parts: [Filter], needs_all: Bool, is_negated: Bool, columns: Columns) -> List<Condition> {
+  claim if succeeds {
+    every condition in result { condition.column < columns.size }
+  }
+
+  claim if succeeds {
+    every row: [Int] {
+      if could_hold(columns, row) {
+        passes(row, result)
+          == if needs_all {
+            every part in parts { accepts(part, columns, row) != is_negated }
+          } else {
+            any part in parts { accepts(part, columns, row) != is_negated }
+          }
+      }
+    }
+  }
+
   each_part = parts.map(part => conditions_of(part, is_negated, columns))
+  prove each_part.size == parts.size
+  prove every at in 0..parts.size {
+    every condition in each_part[at] { condition.column < columns.size }
+  }
+
+  prove every at in 0..parts.size {
+    every row: [Int] {
+      if could_hold(columns, row) {
+        passes(row, each_part[at]) == (accepts(parts[at], columns, row) != is_negated)
+      }
+    }
+  }
+
   if needs_all { return each_part.flat_map(conditions => conditions) }
   domains = domains_of(columns)
-  keys.either(each_part.map(conditions => keys.canonicalize(conditions, domains)), domains)
-    else fail invalid(
-      "the alternatives of an `or`, or of a negated `and`, may differ in only one column"
-    )
+  alternatives = each_part.map(conditions => keys.canonicalize(conditions, domains))
+  prove every at in 0..parts.size {
+    every row: [Int] {
+      if could_hold(columns, row) {
+        alternatives[at].selects(row) == (accepts(parts[at], columns, row) != is_negated)
+      }
+    }
+  }
+
+  keys.either(alternatives, domains) else fail invalid(
+    "the alternatives of an `or`, or of a negated `and`, may differ in only one column"
+  )
 }
 
 // The values of a category or a boolean that pass `test`, found by trying each of them.
 fn labels_passing(test: Filter, column: Column) -> Values {
+  require column is not :integer(_)
+
+  claim if succeeds {
+    every code: Int {
+      covers(result.spans, code) == label_passes(test, column, code)
+    }
+  }
+
   domain = column.domain()
   labels = List.filled_by(domain.high + 1, code => column.value(code))
 
@@ -77,9 +151,15 @@ fn labels_passing(test: Filter, column: Column) -> Values {
 
   var passing = List<Span>()
   for code, label in labels {
-    passes = test.evaluate(_ => label, (_, _) => none)
+    invariant every other: Int {
+      covers(passing, other) == (other < code and label_passes(test, column, other))
+    }
+
+    does_pass = meaning.verdict(test, label)
       else fail invalid("a column is compared with a value of another type")
-    if passes { passing.push(Span { low: code, high: code }) }
+    prove identical(meaning.value_of(column, code), some(label))
+    prove does_pass == label_passes(test, column, code)
+    if does_pass { passing.push(Span { low: code, high: code }) }
   }
 
   Values.of(passing)
@@ -87,6 +167,13 @@ fn labels_passing(test: Filter, column: Column) -> Values {
 
 // The integers of `domain` that pass `test`.
 fn numbers_passing(test: Filter, domain: Span) -> Values {
+  claim if succeeds {
+    every code: Int {
+      covers(result.spans, code)
+        == (domain.low <= code <= domain.high and number_passes(test, code))
+    }
+  }
+
   spans = match test {
     :compare(_, comparison, :value(value)) => numbers.span_passing(:left, comparison, value, domain)
     :compare(:value(value), comparison, _) =>

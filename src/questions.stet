@@ -1,7 +1,9 @@
 // A question is a key along with its text, which analysts see and answers are stored under.
 import error
+import filters
 import ./columns { Column, Columns }
 import ./keys { Key }
+import ./meaning { accepts, could_hold }
 import ./predicates
 import ./values { Code, Span, Values }
 
@@ -13,6 +15,13 @@ pub type Question { pub readonly key: Key, pub readonly text: Predicate }
 
 // Fails with 400 if the predicate isn't valid for these columns.
 pub fn Question.read(predicate: Predicate, columns: Columns) -> Question {
+  // The key selects just the rows that the predicate accepts.
+  claim if succeeds {
+    filters.parse(predicate) returns filter and every row: [Int] {
+      result.key.selects(row) == (could_hold(columns, row) and accepts(filter, columns, row))
+    }
+  }
+
   key = predicates.read_key(predicate, columns)
   text = Predicate.of(key_text(key, columns)) else fail error.bad_request(
     "the predicate's key would have over 8,000 bytes",
@@ -74,5 +83,23 @@ fn literal(column: Column, code: Code) -> Text {
     :integer(_) => "{code}"
     :category(category) => `"` + category.values[code].replace(`\`, `\\`).replace(`"`, `\"`) + `"`
     :boolean(_) => "{code == 1}"
+  }
+}
+
+// Two questions have the same text, and so share an answer, exactly when no possible row tells
+// their predicates apart.
+pub proof fn equivalent_means_same_text(a: Predicate, b: Predicate, columns: Columns) {
+  claim if Question.read(a, columns) returns first
+      and Question.read(b, columns) returns second
+      and filters.parse(a) returns first_filter
+      and filters.parse(b) returns second_filter {
+    (first.text == second.text) == every row: [Int] {
+      not could_hold(columns, row)
+        or accepts(first_filter, columns, row) == accepts(second_filter, columns, row)
+    }
+  }
+
+  if Question.read(a, columns) returns first and Question.read(b, columns) returns second {
+    keys.same_rows_same_key(first.key, second.key)
   }
 }

@@ -45,6 +45,9 @@ pub table Operator | sign: Str {
 }
 
 pub type Region = north | south | east | west
+pub type Search = contains | starts_with | like
+pub type Pattern = Int where 0 <= it < 6
+const patterns: List<Text> = ["", "TH", "s", "%st", "_o%", "west"]
 pub type Halves = Int where -3 <= it <= 13
 
 // A predicate about the small table, for tests to generate.
@@ -54,7 +57,10 @@ pub type Formula =
   | age_in(List<Halves>)
   | region(Operator, Region)
   | region_in(List<Region>)
+  | region_on_right(Operator, Region)
+  | region_search(Search, Pattern)
   | smoker
+  | smoker_compared(Operator, Bool)
   | negated(Formula)
   | all(List<Formula>)
   | any(List<Formula>)
@@ -68,7 +74,10 @@ pub fn Formula.text(self) -> Text {
     :age_in(listed) => "age in ({listed.map(halves => number(halves)).join(", ")})"
     :region(operator, region) => "region {operator.sign} '{region.name}'"
     :region_in(listed) => "region in ({listed.map(region => "'{region.name}'").join(", ")})"
+    :region_on_right(operator, region) => "'{region.name}' {operator.sign} region"
+    :region_search(search, pattern) => "region {search.name} '{patterns[pattern]}'"
     :smoker => "smoker"
+    :smoker_compared(operator, value) => "smoker {operator.sign} {value}"
     :negated(inner) => "not ({inner.text()})"
     :all(parts) => if parts.is_empty() {
       "true"
