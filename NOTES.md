@@ -39,6 +39,7 @@
   could give away the number of rows. The owner is told both.
 - A question that overlaps a change is answered, and charged, for either the old version or the new one.
 - Answers to old versions are kept as the record of what was spent, but aren't served.
+- `POST /counts` ignores an `idempotency-key` header. A retry is a repeat, unless the table has changed.
 - A budget belongs to the analyst's name, and all of their keys share it. It can't be set below what's
   been spent (409). Analysts can't be deleted, so revoke their keys instead.
 - Restoring an older backup forgets later answers and charges, so those questions would draw fresh noise.

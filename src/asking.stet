@@ -2,6 +2,7 @@
 import error
 import json { Json }
 import server/http { Request, Response, SignedIn }
+import server/rules
 import server/verbs { Verbs }
 import ./analysts
 import ./counts
@@ -39,7 +40,10 @@ fn ask(caller: SignedIn<Text>, request: Request, asked: Asked) -> Response {
 
   // Others may answer it or spend the budget during the count, so the change checks both again.
   exact = counts.count(request, seen, question)
-  database.write(request, caller, (state, _) => {
+
+  // The ledger already makes a retry free. A response that was kept for an idempotency key would
+  // outlive its version of the table.
+  database.write(request, rules.caller(caller).ignore_idempotency_key(), (state, _) => {
     outcome = state.ledger.answer(analyst, exact)
     respond(question, outcome, state.ledger.budget_of(analyst))
   })

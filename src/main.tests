@@ -225,6 +225,42 @@ test "a budget can be spent exactly, and only the owner can add to it" with scen
   })
 }
 
+test "a reused idempotency key neither brings back an old count nor gets a free one"
+    with scenarios {
+  with_server(() => {
+    owner = set_up_table("10")
+    ann = add_analyst(owner, "ann", "100").with_header("idempotency-key", "always-the-same")
+    expect ask(ann, "true").int_at("count") == 100
+    expect ask(ann, "true").json_at("repeated") == "true"
+
+    put_patients(owner, 100, 200)
+    expect ask(ann, "true").int_at("count") == 200
+    expect ask(ann, "age > 60").int_at("count") == 78 and spent(ann) == "30.000"
+  })
+}
+
+// The disk is slow, so the question is let in and counted while the revocation is being saved.
+test "a key that's revoked while its question is on its way spends nothing" with scenarios {
+  with_server(() => {
+    owner = set_up_table("10")
+    _ = owner.put("/analysts/ann", `{"budget":100}`)
+    key = new_key(owner, "ann")
+    since = checkpoint()
+    set_disk_fault(:slow(1s))
+    statuses = tasks.map_index(2, at => {
+      if at == 0 {
+        return owner.delete("/analysts/ann/keys/{key.text_at("id")}").status()
+      }
+
+      _ = tasks.sleep(100ms)
+      ask(using(key, "ann"), "true").status()
+    })
+
+    expect statuses == [204, 401] and times_counted(since) == 1
+    expect owner.get("/analysts").json_at("analysts.0.spent") == "0.000"
+  })
+}
+
 fn times_counted(since: Checkpoint) -> Int {
   since.log_lines().count(line => line.contains("count rows"))
 }
