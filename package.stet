@@ -8,4 +8,6 @@ limits src/main.stet
   may edit ($DATA or data) including $MORE_DATA
   // The number of rows is an exact count too, so only the owner's routes may read it.
   only src/table_routes may use src/dataset.Dataset.size
+  // These compare the rows with another table's, which is only for the rules.
+  only src/state may use src/dataset.Dataset.has_same_contents, src/dataset.Dataset.version_follows
   nobody may use saved_state.Tx.skip_proof

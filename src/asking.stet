@@ -33,7 +33,7 @@ fn ask(caller: SignedIn<Text>, request: Request, asked: Asked) -> Response {
   (analyst, seen) = (analysts.name_of(caller), database.state())
   definition = seen.dataset.defined()
   question = request.compute(() => Question.read(asked.predicate, definition.columns))
-  if seen.ledger.settled(analyst, seen.dataset.version, question.text, definition.epsilon)
+  if seen.ledger.settled(analyst, seen.dataset.current_version(), question.text, definition.epsilon)
       is some(outcome) {
     return respond(question, outcome, seen.ledger.budget_of(analyst))
   }

@@ -4,6 +4,7 @@ import logging
 import server/cached
 import server/http { Request }
 import server/saved_state
+import ./dataset { Version }
 import ./epsilon { Cost }
 import ./noise
 import ./questions { Question }
@@ -11,7 +12,7 @@ import ./state { State }
 
 // The count for a key at one version of the table, and what a question cost at that moment.
 pub type Exact {
-  pub readonly version: Int,
+  pub readonly version: Version,
   pub readonly key: Text,
   pub readonly epsilon: Cost,
   count: Size,
@@ -27,7 +28,7 @@ data CacheKey is Json { version: Int, key: Text }
 // `question` has to have been read with the columns of `state`.
 pub fn count(request: Request, state: Frozen<State>, question: Question) -> Exact {
   claim if succeeds {
-    result.version == state.dataset.version
+    result.version == state.dataset.current_version()
       and result.key == question.text
       and state.dataset.definition?.epsilon == result.epsilon
   }
@@ -35,20 +36,22 @@ pub fn count(request: Request, state: Frozen<State>, question: Question) -> Exac
   // The number is what the cache has for this version and this key.
   claim if succeeds {
     any cached.any_answer<CacheKey, Size>(_, _, cached_as, _) returned number {
-      cached_as.version == result.version and cached_as.key == result.key and number == result.count
+      cached_as.version == result.version.number()
+        and cached_as.key == result.key
+        and number == result.count
     }
   }
 
-  (version, epsilon) = (state.dataset.version, state.dataset.defined().epsilon)
+  (version, epsilon) = (state.dataset.current_version(), state.dataset.defined().epsilon)
   rows = cached.any_answer(
     "exact_counts",
     forever,
-    CacheKey { version, key: question.text },
+    CacheKey { version: version.number(), key: question.text },
     () => {
       // What goes into the cache is the count for that version and that key.
       claim if succeeds { result == state.dataset.selected(question.key) }
 
-      logging.info("count rows", [("version", "{version}")])
+      logging.info("count rows", [("version", "{version.number()}")])
       saved_state.read(request, state, seen => seen.dataset.count(question.key))
     },
   )

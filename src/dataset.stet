@@ -19,13 +19,21 @@ pub type Dataset {
   pub readonly definition: Frozen<Definition>? = none,
 
   // This goes up by one whenever the rows or the columns change.
-  pub readonly version: Int = 0,
+  version: Int = 0,
   rows: store.Table<Text, Row> = store.Table(),
 }
 
 pub Dataset is store.Tables
 
 pub fn Dataset.new() -> Dataset { Dataset {} }
+
+// If rows are added one at a time, the version's number is an exact count. So it's passed around in
+// this type, which can't be printed or encoded, and main.stet lists who may take the number out.
+pub type Version { changes: Int }
+
+pub fn Version.number(self) -> Int { @changes }
+
+pub fn Dataset.current_version(self) -> Version { Version { changes: @version } }
 
 pub fn Dataset.size(self) -> Size { @rows.size() }
 
@@ -149,4 +157,9 @@ pub fn Dataset.has_same_contents(self, before: Dataset) -> Bool {
   }
 
   has_same_columns and @rows.all_changes(before.rows, (_, _, _) => false)
+}
+
+// True if the version has gone up by one since `before` if the contents differ, and otherwise not.
+pub fn Dataset.version_follows(self, before: Dataset) -> Bool {
+  @version == before.version + (if @has_same_contents(before) { 0 } else { 1 })
 }

@@ -2,6 +2,7 @@
 // the tables.
 import server/store
 import ./counts { Exact }
+import ./dataset { Version }
 import ./epsilon { Amount, Cost }
 import ./noise
 
@@ -16,8 +17,8 @@ pub type Ledger {
   pub readonly budgets: store.Table<Text, Budget> = store.Table(),  // by analyst
 
   // By the table's version and the key's text. Those of old versions stay, as the record of what
-  // was spent.
-  pub readonly answers: store.Table<(Int, Text), Answer> = store.Table(),
+  // was spent. It's private because its keys would give the version away.
+  answers: store.Table<(Int, Text), Answer> = store.Table(),
 }
 
 pub Ledger is store.Tables
@@ -52,20 +53,20 @@ pub type Outcome = fresh(Answer) | repeated(Answer) | refused
 
 // The outcome of a question that needs no count, because it's been answered or can't be paid for.
 // Returns none for a new question that `analyst` can afford.
-pub fn Ledger.settled(self, analyst: Str, version: Int, key: Str, cost: Cost) -> Outcome? {
-  claim match @answers.row((version, key)) {
+pub fn Ledger.settled(self, analyst: Str, version: Version, key: Str, cost: Cost) -> Outcome? {
+  claim match @answers.row((version.number(), key)) {
     some(stored) => result == some(:repeated(stored))
     none => if can_pay(self, analyst, cost) { result is none } else { result is some(:refused) }
   }
 
-  if @answers.get((version, key)) is some(answer) { return :repeated(answer) }
+  if @answers.get((version.number(), key)) is some(answer) { return :repeated(answer) }
   if @budget_of(analyst).remaining() < cost { :refused } else { none }
 }
 
 // Answers the question that `exact` was counted for. A new answer is drawn, stored and charged for
 // together.
 pub fn Ledger.answer(edit self, analyst: Str, exact: Exact) -> Outcome {
-  spec place = (exact.version, exact.key)
+  spec place = (exact.version.number(), exact.key)
 
   // A repeat gets the stored answer, whatever is left of the budget. A new question is answered
   // exactly when its cost is available.
@@ -109,6 +110,25 @@ pub fn Ledger.answer(edit self, analyst: Str, exact: Exact) -> Outcome {
   budget = @budget_of(analyst)
   answer = Answer { count: exact.with_noise(), epsilon: exact.epsilon, paid_by: analyst }
   @budgets.put(analyst, Budget { ..budget, spent: budget.spent + exact.epsilon })
-  @answers.insert((exact.version, exact.key), answer)
+  @answers.insert((exact.version.number(), exact.key), answer)
   :fresh(answer)
+}
+
+// True if no answer has been replaced or removed since `before`, earlier in the same change.
+pub fn Ledger.keeps_answers(self, before: Ledger) -> Bool {
+  @answers.all_old_rows(before.answers, _ => false)
+}
+
+// True if each analyst's spending has moved by the cost of the answers that they've added since.
+pub fn Ledger.spending_adds_up(self, before: Ledger) -> Bool {
+  // A new table won't compile until it's listed here.
+  Ledger { budgets, answers } = self
+  answers.totals_match(
+    before.answers,
+    key: answer => answer.paid_by,
+    amount: answer => answer.epsilon.units,
+    totals: budgets,
+    totals_before: before.budgets,
+    total: budget => budget.spent.units,
+  )
 }

@@ -23,6 +23,21 @@ import ./table_routes
 claim never uses dataset.Dataset.count except [counts.count]
 claim never uses noise.draw except [counts.Exact.with_noise]
 claim never uses counts.Exact.with_noise except [ledger.Ledger.answer]
+claim never uses ledger.Ledger.answer except [asking.ask]
+
+// The number of rows and the version can be exact counts, and a change's outcome depends on the
+// rows. So those are for the owner's handlers, except that the cache and the ledger file by the
+// version.
+claim never uses dataset.Dataset.size except [table_routes.change_rows]
+claim never uses dataset.Dataset.change_rows except [table_routes.change_rows]
+claim never uses dataset.Dataset.define except [table_routes.define]
+
+claim never uses dataset.Version.number except [
+  table_routes.change_rows,
+  counts.count,
+  ledger.Ledger.settled,
+  ledger.Ledger.answer,
+]
 
 fn add_routes(edit router: http.Router<Text>) {
   accounts.add_routes(edit router)

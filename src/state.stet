@@ -17,44 +17,35 @@ pub State is saved_state.Stored {
   keeps_members = true
 
   fn rules(before: State, after: State, edit tx: Tx) {
-    // A new table won't compile until it's listed here.
-    State { dataset, ledger: Ledger { budgets, answers } } = after
+    // A new part won't compile until it's listed here.
+    State { dataset, ledger } = after
     is_owner = tx.role >= owner_role
 
-    has_same_contents = dataset.has_same_contents(before.dataset)
-    owner_edits =
-      is_owner or (has_same_contents and dataset.definition == before.dataset.definition)
+    owner_edits = is_owner
+      or (dataset.has_same_contents(before.dataset)
+        and dataset.definition == before.dataset.definition)
     kept_edits = tx.keeps_rule("only the owner changes the table", owner_edits)
     proved require kept_edits
 
     // A version that stood still would serve stale counts, and one that moved for no reason would
     // draw fresh noise.
-    version_follows =
-      dataset.version == before.dataset.version + (if has_same_contents { 0 } else { 1 })
+    version_follows = dataset.version_follows(before.dataset)
     kept_version =
       tx.keeps_rule("the table gets a new version exactly when it changes", version_follows)
     proved require kept_version
 
-    owner_grants = budgets.all_changes(
+    owner_grants = ledger.budgets.all_changes(
       before.ledger.budgets,
       (_, was, now) => is_owner or was?.limit == now?.limit,
     )
     kept_grants = tx.keeps_rule("only the owner grants a budget", owner_grants)
     proved require kept_grants
 
-    answers_stay = answers.all_old_rows(before.ledger.answers, _ => false)
+    answers_stay = ledger.keeps_answers(before.ledger)
     kept_answers_stay = tx.keeps_rule("a stored answer is never replaced or removed", answers_stay)
     proved require kept_answers_stay
 
-    spending_adds_up = answers.totals_match(
-      before.ledger.answers,
-      key: answer => answer.paid_by,
-      amount: answer => answer.epsilon.units,
-      totals: budgets,
-      totals_before: before.ledger.budgets,
-      total: budget => budget.spent.units,
-    )
-
+    spending_adds_up = ledger.spending_adds_up(before.ledger)
     kept_spending =
       tx.keeps_rule("an analyst is charged for just their new answers", spending_adds_up)
     proved require kept_spending

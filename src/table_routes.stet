@@ -43,6 +43,9 @@ data TableResponse is Json { version: Int, rows: Int }
 fn change_rows(owner: Staff<Text>, request: Request, batch: Batch) -> Response {
   database.write(request, owner, (state, _) => {
     state.dataset.change_rows(batch.put, batch.remove)
-    http.json_of(200, TableResponse { version: state.dataset.version, rows: state.dataset.size() })
+    http.json_of(200, TableResponse {
+      version: state.dataset.current_version().number(),
+      rows: state.dataset.size(),
+    })
   })
 }
