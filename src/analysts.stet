@@ -11,29 +11,20 @@ import ./epsilon { Amount }
 import ./ledger { Budget }
 import ./state { database, owner_role }
 
-// For the routes that take an analyst's key, and not the owner's session.
-pub const by_key = http.Options { caller_kinds: ["team_key"] }
-
 pub fn add_routes(edit router: http.Router<Text>) {
   router.read("GET /analysts", list)
   router.write("PUT /analysts/:name", set_budget)
   router.read("GET /analysts/:name/keys", list_keys)
   router.with(members.slow, group => group.write("POST /analysts/:name/keys", create_key))
   router.write("DELETE /analysts/:name/keys/:id", revoke_key)
-  router.with(by_key, group => group.read("GET /budget", show_own))
-}
-
-// The analyst whose key the caller sent.
-pub fn name_of(caller: SignedIn<Text>) -> Text {
-  api_keys.team_of(database.members(), caller) else fail error.new(401, "the key has been revoked")
 }
 
 const name_letters = ascii_set("abcdefghijklmnopqrstuvwxyz0123456789_-")
 type Name = Text where 1 <= it.size <= 64 and it.bytes.all(byte => name_letters.has(byte))
 
-data AnalystResponse is Json { name: Text, budget: Amount, spent: Amount, remaining: Amount }
+pub data AnalystResponse is Json { name: Text, budget: Amount, spent: Amount, remaining: Amount }
 
-fn describe(name: Str, budget: Budget) -> AnalystResponse {
+pub fn describe(name: Str, budget: Budget) -> AnalystResponse {
   AnalystResponse { name, budget: budget.limit, spent: budget.spent, remaining: budget.remaining() }
 }
 
@@ -47,11 +38,6 @@ fn set_budget(owner: Staff<Text>, request: Request, name: Name, grant: Grant) ->
     )
     http.json_of(200, describe(name, budget))
   })
-}
-
-fn show_own(caller: SignedIn<Text>) -> AnalystResponse {
-  name = name_of(caller)
-  describe(name, database.state().ledger.budget_of(name))
 }
 
 type PageSize = Int where 1 <= it <= 1_000

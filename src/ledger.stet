@@ -40,6 +40,11 @@ pub fn Ledger.set_limit(edit self, analyst: Str, limit: Amount) -> Budget? {
   budget
 }
 
+// The answer that's stored for a key at a version, for claims.
+pub spec fn Ledger.stored(self, version: Version, key: Str) -> Answer? {
+  @answers.row((version.number(), key))
+}
+
 spec fn spent_by(ledger: Ledger, analyst: Str) -> Int {
   ledger.budgets.row(analyst)?.spent.units else 0
 }

@@ -16,6 +16,8 @@ import ./counts
 import ./dataset
 import ./ledger
 import ./noise
+import ./privacy
+import ./replies
 import ./state { database, owner_role }
 import ./table_routes
 
@@ -23,7 +25,8 @@ import ./table_routes
 claim never uses dataset.Dataset.count except [counts.count]
 claim never uses noise.draw except [counts.Exact.with_noise]
 claim never uses counts.Exact.with_noise except [ledger.Ledger.answer]
-claim never uses ledger.Ledger.answer except [asking.ask]
+claim never uses ledger.Ledger.answer except [replies.counted]
+claim never uses replies.counted except [asking.ask]
 
 // The number of rows and the version can be exact counts, and a change's outcome depends on the
 // rows. So those are for the owner's handlers, except that the cache and the ledger file by the

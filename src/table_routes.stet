@@ -1,18 +1,13 @@
 // The routes by which the owner defines the table and changes its rows. None of them reads a row
 // back.
 import json { Json }
-import server/http { Request, Response, SignedIn, Staff }
+import server/http { Request, Response, Staff }
 import server/verbs { Verbs }
 import ./columns { Definition }
 import ./dataset { Cells, RowId }
 import ./state { database }
 
 pub fn add_routes(edit router: http.Router<Text>) {
-  router.with(
-    http.Options { caller_kinds: ["_", "team_key"] },
-    group => group.read("GET /table", show),
-  )
-
   router.with(http.Options { max_body: 1_000_000, cpu: 2s }, group => {
     // allow(mass-assignment): the owner sets every part of the definition.
     group.write("PUT /table", define)
@@ -21,10 +16,6 @@ pub fn add_routes(edit router: http.Router<Text>) {
   router.with(http.Options { max_body: 4_000_000, cpu: 2s }, group => {
     group.write("POST /rows", change_rows)
   })
-}
-
-fn show(_: SignedIn<Text>) -> Response {
-  http.json_of<Definition>(200, database.state().dataset.defined())
 }
 
 fn define(owner: Staff<Text>, request: Request, definition: Definition) -> Response {

@@ -1,0 +1,47 @@
+// Proves that what an analyst is told, short of a new count, doesn't depend on the rows. Nothing
+// calls this code.
+import error
+import server/http { Response }
+import ./questions { Predicate }
+import ./replies
+import ./state { State }
+
+// Every route of asking.stet. Add a case for each new one.
+pub type Call = table | budget | counts(Predicate)
+
+type Outcome = replied(Response) | refused(error.Error) | needs_count(key: Text)
+
+fn attempt(state: State, analyst: Str, call: Call) -> Outcome {
+  match call {
+    :table => :replied(replies.table(state))
+    :budget => :replied(replies.budget(state, analyst))
+    :counts(predicate) => {
+      key = replies.question(state, predicate).text
+      :replied(replies.settled(state, analyst, key) else return :needs_count(key))
+    }
+  }
+}
+
+fn outcome_of(state: State, analyst: Str, call: Call) -> Outcome fails nothing {
+  attempt(state, analyst, call) catch refusal { :refused(refusal) }
+}
+
+// All that an analyst may know: the definition, their own budget, and the noisy answers to the
+// current version. The rows, the version's number and everything else may differ.
+spec fn look_alike(a: State, b: State, analyst: Str) -> Bool {
+  identical(a.dataset.definition, b.dataset.definition)
+    and a.ledger.budgets.row(analyst) == b.ledger.budgets.row(analyst)
+    and every key: Text {
+      a.ledger.stored(a.dataset.current_version(), key)
+        == b.ledger.stored(b.dataset.current_version(), key)
+    }
+}
+
+// This compares whole responses and refusals, including their headers.
+pub fn rows_change_no_reply(a: State, b: State, analyst: Str, call: Call) -> ProofOnly<Bool>
+    fails nothing {
+  claim result
+
+  (first, second) = (outcome_of(a, analyst, call), outcome_of(b, analyst, call))
+  proof_only(not look_alike(a, b, analyst) or identical(first, second))
+}
