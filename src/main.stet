@@ -8,6 +8,7 @@ import server/auth
 import server/config
 import server/http
 import server/members
+import server/request_ids
 import server/saved_state
 import ./accounts
 import ./analysts
@@ -58,7 +59,15 @@ fn main() {
   system.private_file_modes()  // so that this machine's other users can't read what it saves
   host = settings.host("HOST") else "127.0.0.1"
   port = settings.port("PORT") else 8080
-  http_config = http.Config { max_body: 65_536, staff_role: owner_role, logged_params: ["name"] }
+  http_config = http.Config {
+    max_body: 65_536,
+    staff_role: owner_role,
+    logged_params: ["name"],
+
+    // These ids are random. Without them a 5xx has one that numbers the server's requests, which
+    // counts the rows if they're added one at a time.
+    request_ids: request_ids.Options {},
+  }
 
   // Check the settings first, since opening the data may upgrade it, and that can't be undone.
   http_config.validate(host)

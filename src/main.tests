@@ -7,6 +7,7 @@ import server/scenarios {
   Checkpoint, Reply, TestClient, anonymous, as_user, checkpoint, kill, power_loss, set_disk_fault,
   start, wait,
 }
+import server/two_worlds { Worlds }
 import ./columns { Definition }
 import ./samples { patient, patients_json }
 
@@ -388,6 +389,73 @@ test "a question is free exactly when an equivalent one has been answered" (step
       expect analysts[who].get("/budget").json_at("remaining") == "0.00{left[who]}"
     }
   })
+}
+
+// In one world, the owner adds a patient of 70. In the other they add that one and then forty
+// children, one at a time. So the size and the version differ, as do most counts, but none that
+// leaves out the children.
+fn add_secret_patients(edit worlds: Worlds, owner: TestClient, analysts: [TestClient]) {
+  _ = worlds.secretly_either(
+    owner,
+    analysts + [anonymous()],
+    () => put_patient(owner, "old", 70),
+    () => {
+      for n in 0..40 { _ = put_patient(owner, "child{n}", n % 18) }
+      put_patient(owner, "old", 70)
+    },
+  )
+
+  _ = owner.post("/rows", "\{}")  // This tells the owner the size and the version.
+}
+
+fn put_patient(owner: TestClient, id: Str, age: Int) -> Reply {
+  owner.post("/rows", json.object().object("put", json.object().put(id, patient(age))).finish())
+}
+
+const refused_predicates: List<Text> = [
+  "age >",
+  "height > 1",
+  `region = "nrth"`,
+  "age < 18 or smoker",
+]
+
+test "an analyst with no budget can't tell two tables apart" with scenarios {
+  two_worlds.run(with_server, worlds => {
+    owner = log_in_owner()
+    _ = owner.put("/table", patients_json)
+    bo = add_analyst(owner, "bo", "0")
+    add_secret_patients(edit worlds, owner, [bo])
+    for predicate in ["true", "false", "age < 18", "age = 70"] {
+      expect ask(bo, predicate).status() == 402
+    }
+
+    for predicate in refused_predicates { expect ask(bo, predicate).status() == 400 }
+  })
+}
+
+// Both worlds draw the same noise, so these questions have the same noisy counts. Others wouldn't.
+test "an analyst can only tell two tables apart by a noisy count" with scenarios {
+  two_worlds.run(
+    with_server,
+    worlds => {
+      owner = log_in_owner()
+      _ = owner.put("/table", patients_json)
+      (ann, bo) = (add_analyst(owner, "ann", "0.3"), add_analyst(owner, "bo", "0"))
+      expect ask(ann, "true").status() == 200
+      add_secret_patients(edit worlds, owner, [ann, bo])
+      for analyst in [ann, bo] {
+        expect ask(analyst, "age > 60").status() == 200 and ask(analyst, "smoker").status() == 200
+        expect ask(analyst, "true").status() == 402
+        for predicate in refused_predicates { expect ask(analyst, predicate).status() == 400 }
+      }
+
+      _ = owner.put("/analysts/ann", `{"budget":1}`)
+      set_disk_fault(:full)
+      expect ask(ann, "age < 18").status() == 507
+      set_disk_fault(:ok)
+    },
+    except: ["POST /counts"],
+  )
 }
 
 // An analyst with two keys, one of which the owner may revoke.
