@@ -49,7 +49,7 @@ spec fn spent_by(ledger: Ledger, analyst: Str) -> Int {
   ledger.budgets.row(analyst)?.spent.units else 0
 }
 
-spec fn can_pay(ledger: Ledger, analyst: Str, cost: Cost) -> Bool {
+pub spec fn can_pay(ledger: Ledger, analyst: Str, cost: Cost) -> Bool {
   ledger.budgets.row(analyst) is some(budget)
     and budget.spent.units + cost.units <= budget.limit.units
 }

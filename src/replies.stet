@@ -7,7 +7,8 @@ import ./analysts
 import ./columns { Definition }
 import ./counts { Exact }
 import ./epsilon { Amount, Cost }
-import ./ledger { Budget, Ledger, Outcome }
+import ./ledger { Answer, Budget, Ledger, Outcome, can_pay }
+import ./noise
 import ./questions { Predicate, Question }
 import ./state { State }
 
@@ -24,6 +25,22 @@ pub fn question(state: State, predicate: Predicate) -> Question {
 // The reply to a question that needs no count. Returns none for a new one that `analyst` can
 // afford.
 pub fn settled(state: State, analyst: Str, key: Str) -> Response? {
+  spec stored = state.ledger.stored(state.dataset.current_version(), key)
+
+  // A repeat is sent the answer that's stored for the table's current version.
+  claim if state.dataset.definition is some(definition) {
+    match stored {
+      some(answer) => succeeds
+        and result is some(response)
+        and shows(response, key, answer, true, state.ledger, analyst)
+      none => if can_pay(state.ledger, analyst, definition.epsilon) {
+        succeeds and result is none
+      } else {
+        fails
+      }
+    }
+  }
+
   (version, cost) = (state.dataset.current_version(), state.dataset.defined().epsilon)
   outcome = try state.ledger.settled(analyst, version, key, cost)
   respond(key, outcome, state.ledger.budget_of(analyst))
@@ -31,6 +48,29 @@ pub fn settled(state: State, analyst: Str, key: Str) -> Response? {
 
 // The reply to a question that has been counted.
 pub fn counted(edit ledger: Ledger, analyst: Str, exact: Exact) -> Response {
+  spec is_repeat = (old ledger).stored(exact.version, exact.key) is not none
+
+  // Neither the choice to refuse nor the refusal depends on the count.
+  claim fails == (not is_repeat and not can_pay(old ledger, analyst, exact.epsilon))
+  claim if fails refusal {
+    identical(refusal, over_budget()) and noise.draw never called
+  }
+
+  // The reply is made from the stored answer and the analyst's budget, and from nothing else.
+  claim if succeeds {
+    ledger.stored(exact.version, exact.key) is some(answer)
+      and shows(result, exact.key, answer, is_repeat, ledger, analyst)
+  }
+
+  // If that answer is new, it's the exact count plus a draw, and this analyst paid for it.
+  claim if succeeds and not is_repeat {
+    ledger.stored(exact.version, exact.key) is some(answer)
+      and answer.paid_by == analyst
+      and any noise.draw(cost) returned drawn {
+        cost == exact.epsilon and answer.count == exact.number() + drawn
+      }
+  }
+
   outcome = ledger.answer(analyst, exact)
   respond(exact.key, outcome, ledger.budget_of(analyst))
 }
@@ -45,15 +85,38 @@ data CountResponse is Json {
   remaining: Amount,
 }
 
+// True if `response` is just this answer, with what it cost and what's left of the analyst's
+// budget.
+spec fn shows(
+  response: Response,
+  key: Str,
+  answer: Answer,
+  repeated: Bool,
+  ledger: Ledger,
+  analyst: Str,
+) -> Bool {
+  identical(response, http.json_of(200, CountResponse {
+    key,
+    count: answer.count,
+    epsilon: answer.epsilon,
+    repeated,
+    charged: if repeated { 0 } else { answer.epsilon },
+    remaining: match ledger.budgets.row(analyst) {
+      some(own) => own.limit - own.spent
+      none => 0
+    },
+  }))
+}
+
+fn over_budget() -> error.Error {
+  error.new(402, "a new question costs more than is left of your budget", code: "over_budget")
+}
+
 fn respond(key: Str, outcome: Outcome, budget: Budget) -> Response {
   (answer, repeated) = match outcome {
     :fresh(drawn) => (drawn, false)
     :repeated(stored) => (stored, true)
-    :refused => fail error.new(
-      402,
-      "a new question costs more than is left of your budget",
-      code: "over_budget",
-    )
+    :refused => fail over_budget()
   }
 
   http.json_of(200, CountResponse {
