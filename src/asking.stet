@@ -4,11 +4,12 @@ import json { Json }
 import server/api_keys
 import server/http { Request, Response, SignedIn }
 import server/rules
+import server/saved_state
 import server/verbs { Verbs }
 import ./counts
 import ./questions { Predicate }
 import ./replies
-import ./state { database }
+import ./state { State, database }
 
 pub fn add_routes(edit router: http.Router<Text>) {
   // These take an analyst's key, and not the owner's session.
@@ -28,11 +29,32 @@ fn name_of(caller: SignedIn<Text>) -> Text {
   api_keys.team_of(database.members(), caller) else fail error.new(401, "the key has been revoked")
 }
 
-fn show_table(_: SignedIn<Text>) -> Response { replies.table(database.state()) }
+// True if the library has said that the caller's key is this analyst's.
+spec fn is_name_of(caller: SignedIn<Text>, analyst: Str) -> Bool {
+  any api_keys.team_of(_, who) returned some(name) { identical(who, caller) and name == analyst }
+}
+
+fn show_table(_: SignedIn<Text>) -> Response {
+  claim if succeeds {
+    any replies.table(_) returned reply { identical(reply, result) }
+  }
+
+  replies.table(database.state())
+}
 
 fn show_budget(caller: SignedIn<Text>) -> Response {
+  claim if succeeds {
+    any replies.budget(_, analyst) returned reply {
+      is_name_of(caller, analyst) and identical(reply, result)
+    }
+  }
+
   analyst = name_of(caller)
   replies.budget(database.state(), analyst)
+}
+
+spec fn is_snapshot(state: State) -> Bool {
+  any saved_state.Database<State>.state(_) returned seen { identical(seen.value, state) }
 }
 
 data Asked is Json { predicate: Predicate }
@@ -40,6 +62,37 @@ data Asked is Json { predicate: Predicate }
 // The question is read and counted in one snapshot, and answered for that version even if the table
 // changes meanwhile. Starting again instead could go on for as long as the owner kept writing.
 fn ask(caller: SignedIn<Text>, request: Request, asked: Asked) -> Response {
+  // There's one snapshot, and the question is what was asked, read with that snapshot's columns.
+  claim saved_state.Database<State>.state.calls.size <= 1
+  claim before replies.settled(state, analyst, key) {
+    is_name_of(caller, analyst) and any replies.question(read_in, predicate) returned question {
+      is_snapshot(state)
+        and identical(read_in, state)
+        and predicate == asked.predicate
+        and key == question.text
+    }
+  }
+
+  claim before counts.count(_, state, counted) {
+    is_snapshot(state) and any replies.question(read_in, predicate) returned question {
+      identical(read_in, state) and predicate == asked.predicate and identical(question, counted)
+    }
+  }
+
+  // The ledger gets the caller's own name, and that count with the version that it was made at.
+  claim before replies.counted(_, analyst, exact) {
+    is_name_of(caller, analyst)
+      and any counts.count(_, _, _) returned counted { identical(counted, exact) }
+  }
+
+  // The reply is sent as it is, and a new count only once it has been saved.
+  claim if succeeds {
+    (any replies.settled(_, _, _) returned some(reply) { identical(reply, result) })
+      or any saved_state.Database<State>.write(_, _, _, _) returned reply {
+        identical(reply, result)
+      }
+  }
+
   (analyst, seen) = (name_of(caller), database.state())
   question = request.compute(() => replies.question(seen, asked.predicate))
   if replies.settled(seen, analyst, question.text) is some(response) { return response }
@@ -50,5 +103,13 @@ fn ask(caller: SignedIn<Text>, request: Request, asked: Asked) -> Response {
   // The ledger already makes a retry free. A response that was kept for an idempotency key would
   // outlive its version of the table.
   author = rules.caller(caller).ignore_idempotency_key()
-  database.write(request, author, (state, _) => replies.counted(edit state.ledger, analyst, exact))
+  database.write(request, author, (state, _) => {
+    claim if succeeds {
+      any replies.counted(_, _, _) returned reply { identical(reply, result) }
+    }
+
+    claim if succeeds { state.ledger.stored(exact.version, exact.key) is not none }
+
+    replies.counted(edit state.ledger, analyst, exact)
+  })
 }
