@@ -33,6 +33,11 @@ pub fn count(request: Request, state: Frozen<State>, question: Question) -> Exac
       and state.dataset.definition?.epsilon == result.epsilon
   }
 
+  // No count is refused for what it is, as a small one might be.
+  claim if fails {
+    state.dataset.definition is none or cached.any_answer failed _
+  }
+
   // The number is what the cache has for this version and this key.
   claim if succeeds {
     any cached.any_answer<CacheKey, Size>(_, _, cached_as, _) returned number {
@@ -50,9 +55,14 @@ pub fn count(request: Request, state: Frozen<State>, question: Question) -> Exac
     () => {
       // What goes into the cache is the count for that version and that key.
       claim if succeeds { result == state.dataset.selected(question.key) }
+      claim if fails { saved_state.read failed _ }
 
       logging.info("count rows", [("version", "{version.number()}")])
-      saved_state.read(request, state, seen => seen.dataset.count(question.key))
+      saved_state.read(request, state, seen => {
+        claim never fails
+
+        seen.dataset.count(question.key)
+      })
     },
   )
 

@@ -29,6 +29,9 @@ claim never uses counts.Exact.with_noise except [ledger.Ledger.answer]
 claim never uses ledger.Ledger.answer except [replies.counted]
 claim never uses replies.counted except [asking.ask]
 
+// Noise is only drawn in a change, whose response isn't sent unless it has been saved.
+claim before noise.draw(_) inside saved_state.Database.write { true }
+
 // The number of rows and the version can be exact counts, and a change's outcome depends on the
 // rows. So those are for the owner's handlers, except that the cache and the ledger file by the
 // version.
