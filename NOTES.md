@@ -10,6 +10,10 @@
   Here `age < 18 or age > 60` is answered, and `age > 60 or smoker` is refused at no cost. Telling
   whether two free formulas are equivalent can take exponential time, and missing an equivalence
   would draw fresh noise.
+- **Does a draw count if nobody ever sees it?** The spec says that noise is drawn at most once. If a
+  crash or a disk fault stops an answer from being saved, its draw is thrown away, unsent and unpaid
+  for, and the next request draws again. So here rule 3 is kept for every draw that's saved or sent. To
+  keep it for the others too, the noise would have to be derived from a stored secret and the key.
 - **Must side channels be closed too?** The spec only protects counts. Since a change to the table makes
   old questions new, an analyst can tell for free when it has changed, so the owner should change rows
   in batches. A new question's response time also depends on the rows, and isn't padded.

@@ -5,7 +5,7 @@ import server/access_test { Customer }
 import server/request_search
 import server/scenarios {
   Checkpoint, Reply, TestClient, anonymous, as_user, checkpoint, kill, power_loss, set_disk_fault,
-  start, wait,
+  start, stored_rows, wait,
 }
 import server/two_worlds { Worlds }
 import ./columns { Definition }
@@ -348,6 +348,52 @@ test "whatever fails, an answer that was sent is kept, and each is charged for o
     start([])
     expect asked.map(predicate => ask(ann, predicate).int_at("count")) == retries
     expect retries[0] == retries[1] and spent(ann) == "0.002"
+  })
+}
+
+// The noise is large, so a draw that showed in a refusal would make them differ.
+test "a draw that can't be saved is never sent, stored or charged for" with scenarios {
+  with_server(() => {
+    owner = set_up_table("0.001")
+    (ann, bo) = (add_analyst(owner, "ann", "1"), add_analyst(owner, "bo", "0"))
+    set_disk_fault(:full)
+    refusals = List.filled_by(5, _ => ask(ann, "age > 60"))
+    expect refusals.all(reply => reply.status() == 507 and reply.body == refusals[0].body)
+    expect ask(bo, "age > 60").status() == 402
+
+    set_disk_fault(:ok)
+    expect stored_rows("ledger.answers").is_empty() and spent(ann) == "0.000"
+    first = ask(ann, "age > 60")
+    expect first.json_at("repeated") == "false" and spent(ann) == "0.001"
+    expect ask(bo, "age > 60").int_at("count") == first.int_at("count")
+    expect stored_rows("ledger.answers").size == 1
+  })
+}
+
+test "nobody is sent an answer while it's still being saved" with scenarios {
+  with_server(() => {
+    owner = set_up_table("0.001")
+    analysts = [("ann", "1"), ("bo", "1"), ("cy", "0")].map(
+      ((name, budget)) => add_analyst(owner, name, budget)
+    )
+    set_disk_fault(:slow(10s))
+    ends = tasks
+      .map_index(4, at => {
+        _ = tasks.sleep(1s * at)
+        if at < 3 { return some(ask(analysts[at], "age > 60").end) }
+        power_loss()
+        none
+      })
+      .filter_map(end => end)
+
+    // Ann drew it, and Bo's change found it. To Cy it was still a new question.
+    expect ends[0] is not :status(_) and ends[1] is not :status(_) and ends[2] is :status(402)
+
+    set_disk_fault(:ok)
+    start([])
+    count = ask(analysts[0], "age > 60").int_at("count")
+    expect analysts.all(analyst => ask(analyst, "age > 60").int_at("count") == count)
+    expect analysts.map(analyst => spent(analyst)) == ["0.001", "0.000", "0.000"]
   })
 }
 
