@@ -73,8 +73,13 @@ pub fn Column.value(self, code: Code) -> filters.Value {
 // Reads one column's cells. It's made once for a batch of rows, since searching a category's list
 // for each cell would hold up every other change.
 pub type CellReader { pub readonly column: Column, label_codes: Map<Text, Code> }
+  claim if @column is :category(category) {
+    every label, code in @label_codes { category.values.get(code) == label }
+  }
 
 pub fn CellReader.new(column: Column) -> CellReader {
+  claim result.column == column
+
   var label_codes = Map<Text, Code>()
   if column is :category(category) {
     for code, label in category.values { label_codes[label] = code }
@@ -83,8 +88,19 @@ pub fn CellReader.new(column: Column) -> CellReader {
   CellReader { column, label_codes }
 }
 
+// True if `code` is this column's for the value that the owner wrote.
+pub spec fn Column.stands_for(self, code: Int, cell: json.Tree) -> Bool {
+  @has(code) and match self {
+    :integer(_) => cell.as_int() is some(number) and number == code
+    :category(column) => cell is :text(label) and label == column.values[code]
+    :boolean(_) => cell is :bool(value) and value == (code == 1)
+  }
+}
+
 // The code for a cell, or none if the column can't hold it.
 pub fn CellReader.code(self, cell: json.Tree) -> Code? {
+  claim if result is some(code) { @column.stands_for(code, cell) }
+
   match @column {
     :integer(column) => {
       number = try cell.as_int()

@@ -2,7 +2,7 @@
 import error
 import json
 import server/store
-import ./columns { CellReader, Definition }
+import ./columns { CellReader, Column, Definition }
 import ./keys { Key }
 import ./values { Code }
 
@@ -88,6 +88,12 @@ spec fn Dataset.has_rows_of(self, other: Dataset) -> Bool {
   every id: Text { @rows.row(id) == other.rows.row(id) }
 }
 
+spec fn Row.stands_for(self, cells: Cells, columns: [Column]) -> Bool {
+  @codes.size == columns.size and every at in 0..columns.size {
+    cells.get(columns[at].name()) is some(cell) and columns[at].stands_for(@codes[at], cell)
+  }
+}
+
 // Adds or replaces the rows of `put`, and removes those of `remove`. If a row is invalid, this
 // fails partway, and relies on the store to discard the change.
 pub fn Dataset.change_rows(edit self, put: Map<RowId, Cells>, remove: [RowId]) {
@@ -96,9 +102,25 @@ pub fn Dataset.change_rows(edit self, put: Map<RowId, Cells>, remove: [RowId]) {
     @version == old @version + (if @has_rows_of(old self) { 0 } else { 1 })
   }
 
-  readers = @defined().columns.map(column => CellReader(column))
+  // Each row that's put has the values that were sent, and no other is changed unless it's removed.
+  claim if succeeds {
+    @definition is some(definition) and every id: RowId {
+      match put.get(id) {
+        some(cells) => @rows.row(id) is some(row) and row.stands_for(cells, definition.columns)
+        none => @rows.row(id) == if remove.has(id) { none } else { (old @rows).row(id) }
+      }
+    }
+  }
+
+  columns = @defined().columns
+  readers = columns.map(column => CellReader(column))
+  prove readers.map(reader => reader.column) == columns
   var has_changed = false
-  for id in remove {
+  for at, id in remove {
+    invariant every other: RowId {
+      @rows.row(other) == if remove[..at].has(other) { none } else { (old @rows).row(other) }
+    }
+
     invariant has_changed == not @has_rows_of(old self)
     invariant every other: Text {
       @rows.row(other) == (old @rows).row(other)
@@ -120,6 +142,14 @@ pub fn Dataset.change_rows(edit self, put: Map<RowId, Cells>, remove: [RowId]) {
       if _rest.has(other) { @rows.row(other) == (old @rows).row(other) }
     }
 
+    invariant every other: RowId {
+      match put.get(other) {
+        some(sent) =>
+          _rest.has(other) or (@rows.row(other) is some(done) and done.stands_for(sent, columns))
+        none => @rows.row(other) == if remove.has(other) { none } else { (old @rows).row(other) }
+      }
+    }
+
     row = read_row(id, cells, readers)
     if @rows.get(id) != some(row) {
       @rows.put(id, row)
@@ -131,6 +161,10 @@ pub fn Dataset.change_rows(edit self, put: Map<RowId, Cells>, remove: [RowId]) {
 }
 
 fn read_row(id: Str, cells: Cells, readers: [CellReader]) -> Row {
+  claim if succeeds {
+    result.stands_for(cells, readers.map(reader => reader.column))
+  }
+
   codes = readers.map(reader => {
     name = reader.column.name()
     cell = cells.get(name) else fail invalid("put.{id}.{name}", "is missing")
