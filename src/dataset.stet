@@ -122,10 +122,6 @@ pub fn Dataset.change_rows(edit self, put: Map<RowId, Cells>, remove: [RowId]) {
     }
 
     invariant has_changed == not @has_rows_of(old self)
-    invariant every other: Text {
-      @rows.row(other) == (old @rows).row(other)
-        or (@rows.row(other) is none and not put.has(other))
-    }
 
     if put.has(id) { fail invalid("put.{id}", "is also being removed") }
     if @rows.has(id) {

@@ -92,6 +92,7 @@ fn decimal_in_halves(number: Unbounded) -> Int {
 
   var low = -beyond, high = beyond
   while low < high {
+    // The number's ceiling is from `low` to `high`.
     invariant low == -beyond or order(low - 1, number) < 0
     invariant high == beyond or order(high, number) >= 0
 

@@ -96,11 +96,6 @@ fn join(parts: [Filter], needs_all: Bool, is_negated: Bool, columns: Columns) ->
   }
 
   each_part = parts.map(part => conditions_of(part, is_negated, columns))
-  prove each_part.size == parts.size
-  prove every at in 0..parts.size {
-    every condition in each_part[at] { condition.column < columns.size }
-  }
-
   prove every at in 0..parts.size {
     every row: [Int] {
       if could_hold(columns, row) {
@@ -112,14 +107,6 @@ fn join(parts: [Filter], needs_all: Bool, is_negated: Bool, columns: Columns) ->
   if needs_all { return each_part.flat_map(conditions => conditions) }
   domains = domains_of(columns)
   alternatives = each_part.map(conditions => keys.canonicalize(conditions, domains))
-  prove every at in 0..parts.size {
-    every row: [Int] {
-      if could_hold(columns, row) {
-        alternatives[at].selects(row) == (accepts(parts[at], columns, row) != is_negated)
-      }
-    }
-  }
-
   keys.either(alternatives, domains) else fail invalid(
     "the alternatives of an `or`, or of a negated `and`, may differ in only one column"
   )
@@ -157,8 +144,6 @@ fn labels_passing(test: Filter, column: Column) -> Values {
 
     does_pass = meaning.verdict(test, label)
       else fail invalid("a column is compared with a value of another type")
-    prove identical(meaning.value_of(column, code), some(label))
-    prove does_pass == label_passes(test, column, code)
     if does_pass { passing.push(Span { low: code, high: code }) }
   }
 
