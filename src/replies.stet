@@ -19,6 +19,11 @@ pub fn budget(state: State, analyst: Str) -> Response {
 }
 
 pub fn question(state: State, predicate: Predicate) -> Question {
+  claim if succeeds {
+    state.dataset.definition is some(definition)
+      and identical(result, Question.read(predicate, definition.columns))
+  }
+
   Question.read(predicate, state.dataset.defined().columns)
 }
 
