@@ -16,7 +16,8 @@
   keep it for the others too, the noise would have to be derived from a stored secret and the key.
 - **Must side channels be closed too?** The spec only protects counts. Since a change to the table makes
   old questions new, an analyst can tell for free when it has changed, so the owner should change rows
-  in batches. A new question's response time also depends on the rows, and isn't padded.
+  in batches. A new question's response time also depends on the rows, and isn't padded, and they affect
+  when the disk or memory fills up.
 
 ## Rules that must always hold
 1. Rephrasing a question doesn't make it new. Predicates that select the same possible rows have one

@@ -51,30 +51,63 @@ also by `contains`, `starts_with` and `like`. Conditions combine by `and`, `not`
 whose alternatives may differ in only one column. `true` counts every row. The noise is discrete
 Laplace with a scale of 1/epsilon, so a count can be negative.
 
-## What's proved
-- Two lists of conditions get the same key exactly when they select the same possible rows. So order
-  and repetition don't matter, and canonicalizing a key leaves it unchanged. Keys that are joined by
-  `or`, if that's accepted, select just the rows that any of them does.
-- No route replaces or removes the answer that's stored for a key and a table version.
-- The ledger answers a repeat with the stored answer, and then draws no noise and changes nothing. It
-  answers a new question exactly when the analyst's budget covers it, with at most one draw, and
-  otherwise draws and charges nothing.
-- On every route, what an analyst has spent moves by exactly the cost of the answers that they added.
-- Only one function counts the rows that a key selects, and only the ledger may have noise added to its
-  result. That noise is drawn at the question's epsilon. The compiler keeps the exact number private to
-  src/counts.stet, and the rows to src/dataset.stet.
+### If an answer can't be saved
+A count is only sent once it's on disk. If the disk is full, or the server dies first, the draw is thrown
+away: nobody has seen it, nobody pays for it, and the next request draws again. So a key may have several
+draws at one version, but only one is ever saved or sent. After an error that leaves the outcome unknown,
+ask again. Either the answer was saved with its charge and is now a repeat, or neither was saved.
 
-These proofs rely on the server library's store working as it says.
+## What's proved
+**Keys**
+- A predicate that's answered has a key that selects just the possible rows that it's true of, through any
+  comparison, `in`, `not`, `and` and `or`. Equivalent predicates get the same key, and so the same stored
+  answer. Order and repetition don't matter, and canonicalizing a key leaves it unchanged.
+- The proof starts from the parsed predicate. It takes the filter library's word on which of a category's
+  or a boolean's values pass a comparison, and the decimal library's on which integers a number such as
+  60.5 lies between. It doesn't say which predicates are refused.
+
+**Rows and counts**
+- A batch stores the values that were sent, removes the ids that it lists, and changes no other row.
+- On every route, the table gets a new version exactly when its rows or columns change, and only the
+  owner changes the table or grants a budget.
+- Counting gives the number of rows that the key selects. The cache is given that number, under that key
+  and version. That the cache gives the same number back is only tested.
+
+**Noise and budgets**
+- A new answer is that number plus exactly one draw of noise, at the epsilon that's charged. A repeat gets
+  the stored answer, and draws and costs nothing. A new question is answered exactly when the analyst's
+  budget covers it, and otherwise draws and costs nothing.
+- Noise is only drawn inside a change to the store. No route replaces or removes a stored answer, and on
+  every route, what an analyst has spent moves by exactly the cost of the answers that they added.
+- `POST /counts` reads and counts the question in one snapshot of the table. It gives the ledger that
+  count, that snapshot's version and the name that the caller's key belongs to. The reply's count is the
+  stored one.
+
+**What an analyst can learn**
+- Take two tables with any rows and any version numbers. If their definitions, their current noisy
+  answers and the analyst's budget are the same, so is every reply or refusal that needs no new count.
+- Once a question is counted, whether it's refused doesn't depend on the count. Its reply has just the
+  key, the stored answer and the analyst's budget in it.
+- The compiler keeps the rows private to src/dataset.stet, and an exact count to src/counts.stet. Only
+  `POST /rows` may read the number of rows, and only it, the cache and the ledger the version's number.
+- That covers the three routes in src/asking.stet. It doesn't cover timing, panics, or the headers and
+  refusals that the server library adds, such as a 507 when the disk or memory is full.
+
+These proofs rely on the server library's store, and its check of who is calling, working as they say.
+They're about calls that return, and don't rule out a panic.
 
 ## What's checked as it runs
-- A key's text reads back as the same key. That's checked for every question.
-- Only the owner changes the table or grants a budget, no budget's spending is over its limit, and the
-  table gets a new version exactly when its rows or columns change. Those are checked on every change.
+- A key's text reads back as the same key, for every question. That's why predicates that differ on a
+  possible row never share an answer.
+- No budget's spending is over its limit. The rules that are proved for every route are also checked on
+  every change.
 
 ## What's only tested
-- Turning a predicate's text into conditions, such as `age > 60` into the ages from 61. Generated
-  predicates are compared with the filter library's own verdict on every row of a small table.
-- Counting the rows, the cache of exact counts, and the noise's distribution.
-- That a request reaches the ledger with the right analyst, key and version, and that the reply shows
-  what the ledger decided. The tests include simultaneous requests, crashes, power loss and a full disk.
+- Parsing a predicate, which ones are refused, and the two libraries' verdicts above. Generated predicates
+  are compared with the filter library on every row of a small table, and decimals with their digits.
+- Which batches and definitions are accepted, the cache of exact counts, and the noise's distribution.
+- That the whole server sends an analyst the same bytes, headers and refusals included, for two tables
+  that differ in size and version but not in the noisy counts that were asked for.
+- That an answer is saved with its charge before anyone is sent it, under simultaneous requests, crashes,
+  power loss and a full disk.
 - Who may call each route, and the largest sizes, on a table of a million rows.
