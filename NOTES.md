@@ -45,7 +45,7 @@
 - A question that overlaps a change is answered, and charged, for either the old version or the new one.
 - Answers to old versions are kept as the record of what was spent, but aren't served.
 - `POST /counts` ignores an `idempotency-key` header. A retry is a repeat, unless the table has changed.
-- Every response has a random `x-request-id`, which says nothing of how many requests came before.
+- A 5xx has a random `x-request-id`, and a line in the log ties it to the server's own id for the request.
 - A budget belongs to the analyst's name, and all of their keys share it. It can't be set below what's
   been spent (409). Analysts can't be deleted, so revoke their keys instead.
 - Restoring an older backup forgets later answers and charges, so those questions would draw fresh noise.

@@ -2,13 +2,15 @@
 // answer for free to anyone who repeats one.
 
 import cores
+import error
+import logging
 import settings
 import system
+import uuid
 import server/auth
 import server/config
 import server/http
 import server/members
-import server/request_ids
 import server/saved_state
 import ./accounts
 import ./analysts
@@ -58,34 +60,28 @@ fn sign_in(request: http.SignInRequest) -> auth.SignIn<Text> {
   members.identify_caller(request, database.members())
 }
 
+// A 5xx has an x-request-id. The library's own numbers the server's requests, which counts the rows
+// if they're added one at a time, so this puts a random one in its place.
+fn errors(request: http.Request, failure: error.Error) -> http.Response {
+  response = http.coded_errors(request, failure)
+  if response.status < 500 { return response }
+  id = "{uuid.v4(Random.bytes(16))}"
+  logging.info("request failed", [("request", "{request.audit_id()}"), ("x_request_id", "{id}")])
+  response.header("x-request-id", id)
+}
+
 fn main() {
   system.private_file_modes()  // so that this machine's other users can't read what it saves
   host = settings.host("HOST") else "127.0.0.1"
   port = settings.port("PORT") else 8080
-  http_config = http.Config {
-    max_body: 65_536,
-    staff_role: owner_role,
-    logged_params: ["name"],
-
-    // These ids are random. Without them a 5xx has one that numbers the server's requests, which
-    // counts the rows if they're added one at a time.
-    request_ids: request_ids.Options {},
-  }
+  http_config = http.Config { max_body: 65_536, staff_role: owner_role, logged_params: ["name"] }
 
   // Check the settings first, since opening the data may upgrade it, and that can't be undone.
   http_config.validate(host)
   with saved_state.Store = database.open() {
     members.add_admin_from_env("OWNER_NAME", "OWNER_PASSWORD", database, role: owner_role)
     cores.each(config.core_count(port), _ => {
-      http.serve(
-        host,
-        port,
-        http_config,
-        sign_in,
-        http.coded_errors,
-        add_routes,
-        store: database.upkeep(),
-      )
+      http.serve(host, port, http_config, sign_in, errors, add_routes, store: database.upkeep())
     })
   }
 }

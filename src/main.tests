@@ -1,6 +1,7 @@
 // These tests run the real server on a simulated network, disk and clock.
 import json
 import tasks
+import uuid
 import server/access_test { Customer }
 import server/request_search
 import server/scenarios {
@@ -348,6 +349,17 @@ test "whatever fails, an answer that was sent is kept, and each is charged for o
     start([])
     expect asked.map(predicate => ask(ann, predicate).int_at("count")) == retries
     expect retries[0] == retries[1] and spent(ann) == "0.002"
+  })
+}
+
+test "the log has a failed request's id, and the analyst isn't sent its number" with scenarios {
+  with_server(() => {
+    ann = add_analyst(set_up_table("1"), "ann", "1")
+    since = checkpoint()
+    set_disk_fault(:full)
+    id = ask(ann, "true").header("x-request-id")
+    set_disk_fault(:ok)
+    expect uuid.parse(id) is not none and since.was_logged(id)
   })
 }
 
