@@ -60,14 +60,15 @@ ask again. Either the answer was saved with its charge and is now a repeat, or n
 ## What's proved
 **Keys**
 - A predicate that's answered has a key that selects just the possible rows that it's true of, through any
-  comparison, `in`, `not`, `and` and `or`. Equivalent predicates get the same key, and so the same stored
+  comparison, `in`, `not`, `and` and `or`. Two that are equivalent get the same key, and so the same stored
   answer. Order and repetition don't matter, and canonicalizing a key leaves it unchanged.
 - The proof starts from the parsed predicate. It takes the filter library's word on which of a category's
   or a boolean's values pass a comparison, and the decimal library's on which integers a number such as
   60.5 lies between. It doesn't say which predicates are refused.
 
 **Rows and counts**
-- A batch stores the values that were sent, removes the ids that it lists, and changes no other row.
+- Applying a batch stores its values, removes the ids that it lists, and changes no other row. That the
+  owner's routes pass on what was sent is only tested.
 - On every route, the table gets a new version exactly when its rows or columns change, and only the
   owner changes the table or grants a budget.
 - Counting gives the number of rows that the key selects. The cache is given that number, under that key
@@ -75,8 +76,8 @@ ask again. Either the answer was saved with its charge and is now a repeat, or n
 
 **Noise and budgets**
 - A new answer is that number plus exactly one draw of noise, at the epsilon that's charged. A repeat gets
-  the stored answer, and draws and costs nothing. A new question is answered exactly when the analyst's
-  budget covers it, and otherwise draws and costs nothing.
+  the stored answer, and draws and costs nothing. The ledger answers a new question exactly when the
+  analyst's budget covers it, and otherwise draws and costs nothing.
 - Noise is only drawn inside a change to the store. No route replaces or removes a stored answer, and on
   every route, what an analyst has spent moves by exactly the cost of the answers that they added.
 - `POST /counts` reads and counts the question in one snapshot of the table. It gives the ledger that
@@ -89,7 +90,7 @@ ask again. Either the answer was saved with its charge and is now a repeat, or n
 - Once a question is counted, whether it's refused doesn't depend on the count. Its reply has just the
   key, the stored answer and the analyst's budget in it.
 - The compiler keeps the rows private to src/dataset.stet, and an exact count to src/counts.stet. Only
-  `POST /rows` may read the number of rows, and only it, the cache and the ledger the version's number.
+  `POST /rows` may ask for the number of rows, and only it, the cache and the ledger for the version's number.
 - That covers the three routes in src/asking.stet. It doesn't cover timing, panics, or the headers and
   refusals that the server library adds, such as a 507 when the disk or memory is full.
 
