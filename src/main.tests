@@ -315,6 +315,18 @@ test "questions asked at the same moment can't overdraw a budget" with scenarios
   })
 }
 
+// The disk is slow, so they all arrive before the first has been charged for.
+test "a budget for one question has the rows counted once, however many are sent" with scenarios {
+  with_server(() => {
+    ann = add_analyst(set_up_table("1"), "ann", "1")
+    since = checkpoint()
+    set_disk_fault(:slow(1s))
+    statuses = tasks.map_index(20, age => ask(ann, "age != {age}").status())
+    expect statuses.sorted() == [200] + List.filled(19, 402)
+    expect times_counted(since) == 1
+  })
+}
+
 test "a question that races a change gets an answer for one version or the other" with scenarios {
   with_server(() => {
     owner = set_up_table("10")
