@@ -327,6 +327,41 @@ test "a budget for one question has the rows counted once, however many are sent
   })
 }
 
+type Affordable = Int where 0 <= it <= 3
+type Delay = Int where 0 <= it <= 30  // in tenths of a second
+data Arrival { by_ann: Bool, by_spare_key: Bool, delay: Delay }
+type Arrivals = List<Arrival> where it.size <= 10
+
+// How long a count takes depends on the rows, so nobody may have one made for free. The questions
+// all differ, and a save takes a second, so they overlap in every way.
+test "however questions overlap, the rows are counted just for those that are paid for" (
+  ann_affords: Affordable,
+  bo_affords: Affordable,
+  arrivals: Arrivals,
+) with scenarios {
+  with_server(() => {
+    owner = set_up_table("1")
+    keys = [("ann", ann_affords), ("bo", bo_affords)].map(((name, budget)) => [
+      add_analyst(owner, name, "{budget}"),
+      using(new_key(owner, name), name),
+    ])
+
+    since = checkpoint()
+    set_disk_fault(:slow(1s))
+    statuses = tasks.map_index(arrivals.size, at => {
+      Arrival { by_ann, by_spare_key, delay } = arrivals[at]
+      _ = tasks.sleep(100ms * delay)
+      ask(keys[if by_ann { 0 } else { 1 }][if by_spare_key { 1 } else { 0 }], "age != {at}")
+        .status()
+    })
+
+    anns = arrivals.count(arrival => arrival.by_ann)
+    paid = min(anns, ann_affords) + min(arrivals.size - anns, bo_affords)
+    expect statuses.sorted() == List.filled(paid, 200) + List.filled(arrivals.size - paid, 402)
+    expect times_counted(since) == paid
+  })
+}
+
 test "a question that races a change gets an answer for one version or the other" with scenarios {
   with_server(() => {
     owner = set_up_table("10")
