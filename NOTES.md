@@ -43,6 +43,8 @@
 - A new version makes every question new, but refills no budget. Analysts aren't told its number, which
   could give away the number of rows. The owner is told both.
 - A question that overlaps a change is answered, and charged, for either the old version or the new one.
+- An analyst's questions take turns, whichever of their keys they use, so the rows aren't counted for one
+  that they can't pay for. One that has waited 20 s gets 429.
 - Answers to old versions are kept as the record of what was spent, but aren't served.
 - `POST /counts` ignores an `idempotency-key` header. A retry is a repeat, unless the table has changed.
 - A 5xx has a random `x-request-id`, and a line in the log ties it to the server's own id for the request.

@@ -111,4 +111,5 @@ They're about calls that return, and don't rule out a panic.
   that differ in size and version but not in the noisy counts that were asked for.
 - That an answer is saved with its charge before anyone is sent it, under simultaneous requests, crashes,
   power loss and a full disk.
+- That an analyst who sends many questions at once has the rows counted only for those that they can pay for.
 - Who may call each route, and the largest sizes, on a table of a million rows.

@@ -5,6 +5,7 @@ import server/api_keys
 import server/http { Request, Response, SignedIn }
 import server/rules
 import server/saved_state
+import server/slots
 import server/verbs { Verbs }
 import ./counts
 import ./questions { Predicate }
@@ -59,9 +60,22 @@ spec fn is_snapshot(state: State) -> Bool {
 
 data Asked is Json { predicate: Predicate }
 
+// An analyst's questions take turns, so that each sees what the last one cost before it's counted.
+// Otherwise a budget for one would have hundreds counted, and their times could be averaged.
+fn ask(caller: SignedIn<Text>, request: Request, asked: Asked) -> Response {
+  claim answer.calls.size <= 1
+  claim before answer(who, _, passed) { identical(who, caller) and passed == asked }
+  claim if succeeds {
+    any answer(_, _, _) returned reply { identical(reply, result) }
+  }
+
+  slots.run_when_free(name_of(caller), () => 1, 20s, () => answer(caller, request, asked))
+    else fail error.new(429, "too many of your questions are waiting", code: "busy")
+}
+
 // The question is read and counted in one snapshot, and answered for that version even if the table
 // changes meanwhile. Starting again instead could go on for as long as the owner kept writing.
-fn ask(caller: SignedIn<Text>, request: Request, asked: Asked) -> Response {
+fn answer(caller: SignedIn<Text>, request: Request, asked: Asked) -> Response {
   // There's one snapshot, and the question is what was asked, read with that snapshot's columns.
   claim saved_state.Database<State>.state.calls.size <= 1
   claim before replies.settled(state, analyst, key) {
@@ -93,11 +107,13 @@ fn ask(caller: SignedIn<Text>, request: Request, asked: Asked) -> Response {
       }
   }
 
+  // The key is looked up again, since it may have been revoked while the question waited its turn.
   (analyst, seen) = (name_of(caller), database.state())
   question = request.compute(() => replies.question(seen, asked.predicate))
   if replies.settled(seen, analyst, question.text) is some(response) { return response }
 
-  // Others may answer it or spend the budget during the count, so the change checks both again.
+  // Another analyst may answer it during the count, or the owner lower the budget, so the change
+  // checks both again.
   exact = counts.count(request, seen, question)
 
   // The ledger already makes a retry free. A response that was kept for an idempotency key would

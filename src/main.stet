@@ -29,7 +29,8 @@ claim never uses dataset.Dataset.count except [counts.count]
 claim never uses noise.draw except [counts.Exact.with_noise]
 claim never uses counts.Exact.with_noise except [ledger.Ledger.answer]
 claim never uses ledger.Ledger.answer except [replies.counted]
-claim never uses replies.counted except [asking.ask]
+claim never uses replies.counted except [asking.answer]
+claim never uses asking.answer except [asking.ask]
 
 // Noise is only drawn in a change, whose response isn't sent unless it has been saved.
 claim before noise.draw(_) inside saved_state.Database.write { true }

@@ -362,6 +362,66 @@ test "however questions overlap, the rows are counted just for those that are pa
   })
 }
 
+// Each save takes 12 s, so Ann's third question would have to wait 24 s.
+test "a question that waits too long for its turn costs nothing, and holds up nobody else"
+    with scenarios {
+  with_server(() => {
+    owner = set_up_table("1")
+    (ann, bo) = (add_analyst(owner, "ann", "9"), add_analyst(owner, "bo", "0"))
+    _ = ask(ann, "true")
+    set_disk_fault(:slow(12s))
+    statuses = tasks.map_index(4, at => {
+      _ = tasks.sleep(100ms * at)
+      if at < 3 { return ask(ann, "age = {at}").status() }
+      asked_at = Clock.monotonic()
+      status = ask(bo, "true").status()
+      expect Clock.monotonic() - asked_at < 1s
+      status
+    })
+
+    expect statuses == [200, 200, 429, 200] and spent(ann) == "3.000"
+    set_disk_fault(:ok)
+    expect ask(ann, "age = 2").json_at("repeated") == "false"
+  })
+}
+
+// Ann's first question is saved after the revocation, and the other two wait for it.
+test "a key that's revoked while its questions wait their turn gets nothing more" with scenarios {
+  with_server(() => {
+    owner = set_up_table("1")
+    (ann, key) = (add_analyst(owner, "ann", "9"), new_key(owner, "ann"))
+    _ = ask(ann, "true")
+    since = checkpoint()
+    set_disk_fault(:slow(1s))
+    statuses = tasks.map_index(4, at => {
+      _ = tasks.sleep(100ms * at)
+      match at {
+        0 => owner.delete("/analysts/ann/keys/{key.text_at("id")}").status()
+        1 => ask(ann, "smoker").status()
+        else => ask(using(key, "ann"), if at == 2 { "true" } else { "age = 1" }).status()
+      }
+    })
+
+    expect statuses == [204, 200, 401, 401] and times_counted(since) == 1
+  })
+}
+
+// The disk is slow, so the question is let in and counted while the lower budget is being saved.
+test "a budget that's lowered while a question is on its way isn't overdrawn" with scenarios {
+  with_server(() => {
+    owner = set_up_table("1")
+    ann = add_analyst(owner, "ann", "1")
+    set_disk_fault(:slow(1s))
+    statuses = tasks.map_index(2, at => {
+      if at == 0 { return owner.put("/analysts/ann", `{"budget":0}`).status() }
+      _ = tasks.sleep(100ms)
+      ask(ann, "true").status()
+    })
+
+    expect statuses == [200, 402] and spent(ann) == "0.000"
+  })
+}
+
 test "a question that races a change gets an answer for one version or the other" with scenarios {
   with_server(() => {
     owner = set_up_table("10")

@@ -85,6 +85,14 @@ def race(keys):
     return counts
 
 
+def ask_many_at_once(owner):
+    """An analyst's questions take turns, which mustn't turn away a script that sends many together."""
+    key = add_analyst(owner, "busy", 0.3)
+    with ThreadPoolExecutor(30) as pool:
+        replies = list(pool.map(lambda age: ask(key, f"age != {age}"), range(30)))
+    assert sorted(round(reply["remaining"] * 100) for reply in replies) == list(range(30))
+
+
 server = start()
 try:
     owner = call(None, "POST", "/login", OWNER)["token"]
@@ -99,6 +107,7 @@ try:
     penniless = add_analyst(owner, "penniless", 0)
     assert {key: ask(penniless, key)["count"] for key in counts} == counts
     assert sum(round(call(key, "GET", "/budget")["spent"] * 100) for key in keys) == 10
+    ask_many_at_once(owner)
 
     server.terminate()
     assert server.wait(timeout=30) == 0, "the server didn't stop cleanly"
