@@ -62,6 +62,14 @@ test "a new password ends the owner's sessions, and leaves analysts' keys workin
   })
 }
 
+test "once the server is started with a new owner, the old one is shut out" with scenarios {
+  with_server(() => {
+    olive = log_in_owner()
+    start(["OWNER_NAME=bob", "OWNER_PASSWORD=a long password"])
+    expect olive.put("/analysts/olive", `{"budget":1000000}`).status() == 401
+  })
+}
+
 test "the owner defines the table, and that outlasts a crash" with scenarios {
   with_server(() => {
     owner = log_in_owner()
