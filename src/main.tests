@@ -16,10 +16,12 @@ fn with_server(scene: fn()) {
   scenarios.run(main, settings: ["OWNER_NAME=olive", "OWNER_PASSWORD=a long password"], scene)
 }
 
-fn log_in_owner() -> TestClient {
-  as_user("olive")
-    .with_login(anonymous().post("/login", `{"name":"olive","password":"a long password"}`))
+fn log_in(name: Str) -> Reply {
+  anonymous()
+    .post("/login", json.object().put("name", name).put("password", "a long password").finish())
 }
+
+fn log_in_owner() -> TestClient { as_user("olive").with_login(log_in("olive")) }
 
 fn new_key(owner: TestClient, name: Str) -> Reply {
   owner.post("/analysts/{name}/keys", `{"label":"laptop"}`)
@@ -67,6 +69,47 @@ test "once the server is started with a new owner, the old one is shut out" with
     olive = log_in_owner()
     start(["OWNER_NAME=bob", "OWNER_PASSWORD=a long password"])
     expect olive.put("/analysts/olive", `{"budget":1000000}`).status() == 401
+  })
+}
+
+type Person = olive | bob | cleo
+type Start = naming(Person, with_password: Bool) | naming_nobody
+type Starts = List<Start> where it.size <= 5
+
+test "only the owner who was last named can log in or use a session" (starts: Starts)
+    with scenarios {
+  with_server(() => {
+    var owner = Person.olive
+    var has_account = Set.of([owner])
+    var sessions: List<(Person, TestClient)> = [(owner, log_in_owner())]
+    ann = add_analyst(sessions[0].1, "ann", "1")
+    for next in starts {
+      match next {
+        :naming(person, with_password) => {
+          password = if with_password { "OWNER_PASSWORD=a long password" } else { "UNUSED=1" }
+          start(["OWNER_NAME={person.name}", password])
+          owner = person
+          if with_password { has_account.add(person) }
+        }
+        :naming_nobody => start(["UNUSED=1"])
+      }
+
+      for (person, session) in sessions {
+        if person != owner { expect session.get("/analysts").status() == 401 }
+      }
+
+      for person in Person.all {
+        reply = log_in(person.name)
+        expect (reply.status() == 200) == (person == owner and has_account.has(person))
+        if reply.status() == 200 {
+          session = as_user(person.name).with_login(reply)
+          expect session.get("/analysts").text_at("analysts.0.name") == "ann"
+          sessions.push((person, session))
+        }
+      }
+
+      expect ann.get("/budget").status() == 200
+    }
   })
 }
 
