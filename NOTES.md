@@ -30,7 +30,7 @@
 5. A new question is refused unless its cost is available, and is charged exactly once. Nobody
    spends more than the owner granted.
 6. No row and no exact count ever reaches an analyst.
-7. Only the owner changes the table or grants a budget.
+7. Only the owner changes the table or grants a budget, and there's never more than one owner.
 
 ## Other rules
 - Equivalence goes by the columns' declared ranges and values, and never by the rows. With ages up to
@@ -50,6 +50,8 @@
 - A 5xx has a random `x-request-id`, and a line in the log ties it to the server's own id for the request.
 - A budget belongs to the analyst's name, and all of their keys share it. It can't be set below what's
   been spent (409). Analysts can't be deleted, so revoke their keys instead.
+- If `OWNER_NAME` is new and has no usable password, there's no owner until a restart mends that. Analysts
+  are still served. If it's unset, the owner stays the same.
 - Restoring an older backup forgets later answers and charges, so those questions would draw fresh noise.
 - Every row has a value in every column. A batch that both puts and removes an id gets 400.
 - An epsilon is from 0.001 to 10, and a budget from 0 to 1,000,000, each with up to three decimal places.

@@ -51,6 +51,12 @@ also by `contains`, `starts_with` and `like`. Conditions combine by `and`, `not`
 whose alternatives may differ in only one column. `true` counts every row. The noise is discrete
 Laplace with a scale of 1/epsilon, so a count can be negative.
 
+### Changing the owner
+There's one owner, who is whoever `OWNER_NAME` last named. To hand the table over, or if the password is lost
+or stolen, restart with a new name and `OWNER_PASSWORD`. That ends the old owner's sessions and logins.
+Analysts' keys go on working, so revoke any that the old owner may have kept. Naming an earlier owner
+brings them back with the password that they had, since `OWNER_PASSWORD` is only used for a new name.
+
 ### If an answer can't be saved
 A count is only sent once it's on disk. If the disk is full, or the server dies first, the draw is thrown
 away: nobody has seen it, nobody pays for it, and the next request draws again. So a key may have several
@@ -112,4 +118,5 @@ They're about calls that return, and don't rule out a panic.
 - That an answer is saved with its charge before anyone is sent it, under simultaneous requests, crashes,
   power loss and a full disk.
 - That an analyst who sends many questions at once has the rows counted only for those that they can pay for.
+- That a replaced owner is shut out. To the proofs, the owner is anyone who's signed in with that role.
 - Who may call each route, and the largest sizes, on a table of a million rows.

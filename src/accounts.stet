@@ -1,10 +1,34 @@
-// The owner's login. Nobody signs up, since main adds the owner from the settings.
+// The owner's login. Nobody signs up, since the settings name the owner.
 import json { Json }
+import settings
 import server/account { Password }
 import server/http { Anyone, NoLimit, Request, Response, SignedIn }
 import server/members
+import server/rules
 import server/verbs { Verbs }
-import ./state { database }
+import ./state { database, owner_role }
+
+// Makes whoever OWNER_NAME names the only owner, and adds their account if it's new. Earlier owners
+// are disabled and not removed, since the library never adds a name twice, and so a mistyped one
+// couldn't be taken back.
+pub fn appoint_owner() {
+  name = settings.text("OWNER_NAME") else return
+  members.add_admin_from_env("OWNER_NAME", "OWNER_PASSWORD", database, role: owner_role)
+  known = database.members()
+  owner_id = known.by_name(name)?.id
+  for member in known.list().items {
+    is_owner = member.id == owner_id
+    if is_owner == not member.disabled { continue }  // They're already as they should be.
+    database.change(rules.no_caller(), (_, tx) => {
+      tx.allow_when_full()
+      if is_owner {
+        members.enable(edit tx, member.id, members.allowed_by_app(), database)
+      } else {
+        members.disable(edit tx, member.id, members.allowed_by_app(), database)
+      }
+    })
+  }
+}
 
 pub fn add_routes(edit router: http.Router<Text>) {
   router.write("POST /logout", log_out)

@@ -86,12 +86,12 @@ test "only the owner who was last named can log in or use a session" (starts: St
     for next in starts {
       match next {
         :naming(person, with_password) => {
-          password = if with_password { "OWNER_PASSWORD=a long password" } else { "UNUSED=1" }
-          start(["OWNER_NAME={person.name}", password])
+          password = if with_password { "a long password" } else { "" }
+          start(["OWNER_NAME={person.name}", "OWNER_PASSWORD={password}"])
           owner = person
           if with_password { has_account.add(person) }
         }
-        :naming_nobody => start(["UNUSED=1"])
+        :naming_nobody => start(["OWNER_NAME="])
       }
 
       for (person, session) in sessions {

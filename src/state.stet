@@ -5,7 +5,7 @@ import server/store
 import ./dataset { Dataset }
 import ./ledger { Ledger }
 
-// The table's owner is the only member, and has this role.
+// The table's owner has this role, and is the only member who isn't disabled.
 pub const owner_role = 1
 
 pub type State { pub dataset: Dataset = Dataset(), pub ledger: Ledger = Ledger() }
