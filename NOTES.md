@@ -14,10 +14,20 @@
   crash or a disk fault stops an answer from being saved, its draw is thrown away, unsent and unpaid
   for, and the next request draws again. So here rule 3 is kept for every draw that's saved or sent. To
   keep it for the others too, the noise would have to be derived from a stored secret and the key.
-- **Must side channels be closed too?** The spec only protects counts. Since a change to the table makes
-  old questions new, an analyst can tell for free when it has changed, so the owner should change rows
-  in batches. A new question's response time also depends on the rows, and isn't padded, and they affect
-  when the disk or memory fills up.
+- **Should a new question take a fixed time?** It doesn't, and its time grows with the exact count. On
+  2,000 rows of 100 columns, one timing over loopback gave the count to about 500 rows, where the noise at
+  an epsilon of 0.001 is about 1,400. Each timing has to be paid for, unless answers can't be saved, as when
+  the disk or memory is full. Closing this means holding every new answer for as long as the slowest count.
+- **May analysts see when the table changes?** A change makes old questions new, so they can. If rows are
+  added one at a time, an analyst who asks again after each counts them exactly, for one epsilon a row.
+  That's a way around rule 6, so the owner should change rows in batches. The alternative is to publish
+  changes on a fixed schedule, with a new version even if nothing changed.
+- **How much may one analyst store?** Only their budget limits it, and answers stay in memory for good.
+  At an epsilon of 0.001, a budget of 9 spent on the longest predicates filled a server of 128 MB, and then
+  everyone's new questions got 507. The alternatives are a quota, or keeping the answers on disk.
+- **May a backup be restored?** An older one forgets later answers and charges, so those questions draw
+  fresh noise and their cost is given back, against rules 3 and 5. Nothing here notices a restore. To be safe,
+  the ledger would need a copy of every change on another machine.
 
 ## Rules that must always hold
 1. Rephrasing a question doesn't make it new. Predicates that select the same possible rows have one
@@ -52,7 +62,6 @@
   been spent (409). Analysts can't be deleted, so revoke their keys instead.
 - If `OWNER_NAME` is new and has no usable password, there's no owner until a restart mends that. Analysts
   are still served. If it's unset, the owner stays the same.
-- Restoring an older backup forgets later answers and charges, so those questions would draw fresh noise.
 - Every row has a value in every column. A batch that both puts and removes an id gets 400.
 - An epsilon is from 0.001 to 10, and a budget from 0 to 1,000,000, each with up to three decimal places.
 - A predicate and its key may each have 8,000 bytes, and a predicate may nest 100 deep.

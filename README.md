@@ -97,8 +97,9 @@ ask again. Either the answer was saved with its charge and is now a repeat, or n
   key, the stored answer and the analyst's budget in it.
 - The compiler keeps the rows private to src/dataset.stet, and an exact count to src/counts.stet. Only
   `POST /rows` may ask for the number of rows, and only it, the cache and the ledger for the version's number.
-- That covers the three routes in src/asking.stet. It doesn't cover timing, panics, or the headers and
-  refusals that the server library adds, such as a 507 when the disk or memory is full.
+- That covers the three routes in src/asking.stet. It doesn't cover panics, or the headers and refusals that
+  the server library adds, such as a 507 when the disk or memory is full. Nor does it cover timing, or the
+  429 for a question that has waited too long. A new question's time does depend on the rows (see NOTES.md).
 
 These proofs rely on the server library's store, and its check of who is calling, working as they say.
 They're about calls that return, and don't rule out a panic.
