@@ -98,6 +98,17 @@ pub fn Key.matches(self, row: [Code]) -> Bool {
   true
 }
 
+// A column in which the two keys allow no value in common, or none if some row passes both.
+pub fn Key.separating_column(self, other: Key) -> Size? {
+  require other.allowed.size == @allowed.size
+
+  for column, set in @allowed {
+    if not set.meets(other.allowed[column]) { return column }
+  }
+
+  none
+}
+
 // Conditions for the predicate that joins `keys` by `or`. Returns none if the keys that select any
 // rows differ in more than one column, since a list of conditions can't usually express that.
 pub fn either(keys: [Key], domains: [Span]) -> List<Condition>? {

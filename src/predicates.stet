@@ -22,7 +22,7 @@ pub fn key_for(filter: Filter, columns: Columns) -> Key {
   keys.canonicalize(conditions_of(filter, false, columns), domains_of(columns))
 }
 
-fn domains_of(columns: Columns) -> List<Span> {
+pub fn domains_of(columns: Columns) -> List<Span> {
   claim result.size == columns.size
   claim every row: [Int] { is_possible(row, result) == could_hold(columns, row) }
 

@@ -22,11 +22,15 @@ pub fn Question.read(predicate: Predicate, columns: Columns) -> Question {
     }
   }
 
-  key = predicates.read_key(predicate, columns)
-  text = Predicate.of(key_text(key, columns)) else fail error.bad_request(
+  Question.of(predicates.read_key(predicate, columns), columns) else fail error.bad_request(
     "the predicate's key would have over 8,000 bytes",
     code: "bad_predicate",
   )
+}
+
+// Returns none if the key's text would be too long.
+pub fn Question.of(take key: Key, columns: Columns) -> Question? {
+  text = try Predicate.of(key_text(key, columns))
 
   // Otherwise two keys could have one text, and so share an answer.
   read_back = predicates.read_key(text, columns) catch _ { panic("a key's text can't be read") }

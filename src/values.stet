@@ -57,6 +57,11 @@ pub fn Values.has(self, code: Code) -> Bool {
   at < @spans.size and @spans[at].low <= code
 }
 
+// True if some code is in both sets.
+pub fn Values.meets(self, other: Values) -> Bool {
+  @spans.any(span => other.has(span.low)) or other.spans.any(span => @has(span.low))
+}
+
 // The codes of `domain` that aren't in this set.
 pub fn Values.complement(self, domain: Span) -> Values {
   claim every code: Int {

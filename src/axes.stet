@@ -1,0 +1,124 @@
+// One axis of a breakdown, which is a list of groups that no possible row passes two of. It's
+// worked out from the declared columns, and never from the rows.
+import decimal { Unbounded }
+import error
+import json { Json }
+import ./columns { Columns }
+import ./keys { Condition }
+import ./predicates
+import ./questions { Predicate, Question }
+import ./values { Code, Span, Values }
+
+// The most that a breakdown may have, before any are left out.
+pub const max_cells = 2_000
+const max_listed = 100
+
+// An axis as the analyst sends it. What it says is checked by `Axis.read`, whose refusals have
+// their own codes.
+pub data AskedAxis {
+  column: Text? = none,
+  cuts: List<json.Number>? = none,
+  groups: List<Predicate>? = none,
+}
+  where if groups is none { column is not none } else { column is none and cuts is none },
+    "must have either a column, with or without cuts, or groups"
+
+pub AskedAxis is Json { null_is_none = false }
+
+pub type Axis { pub readonly groups: List<Question> }
+
+pub fn invalid(take reason: error.Sentence) -> error.Error {
+  error.bad_request(reason, code: "bad_breakdown")
+}
+
+// Fails with 400 if the axis isn't valid for these columns. `number` is what a refusal calls it.
+pub fn Axis.read(asked: AskedAxis, number: Int, columns: Columns) -> Axis {
+  if asked.groups is some(listed) { return of_predicates(listed, number, columns) }
+  column = columns.find_where(declared => asked.column is some(name) and declared.name() == name)
+    else fail invalid("axis {number} names a column that the table doesn't have")
+  domain = columns[column].domain()
+  cuts = if asked.cuts is some(written) {
+    if columns[column] is not :integer(_) {
+      fail invalid("axis {number} has cuts, but its column isn't an integer")
+    }
+
+    read_cuts(written, number, domain)
+  } else {
+    check_size(domain.high - domain.low + 1, number)
+    List.filled_by(domain.high - domain.low, at => Code(domain.low + at + 1))
+  }
+
+  of_bands(column, cuts, columns)
+}
+
+// An axis that's too large by itself is refused before its groups are made.
+fn check_size(groups: Int, number: Int) {
+  if groups > max_cells {
+    fail invalid("axis {number} has {groups} groups, and a breakdown can have at most 2,000 cells")
+  }
+}
+
+fn read_cuts(written: [json.Number], number: Int, domain: Span) -> List<Code> {
+  if written.is_empty() { fail invalid("axis {number} needs at least one cut") }
+  check_size(written.size + 1, number)
+  var cuts = List<Code>()
+  for one in written {
+    cut = Unbounded.read(one.source)?.int() else fail bad_cut(number, domain)
+    if cut <= domain.low or cut > domain.high { fail bad_cut(number, domain) }
+    if cuts.last() is some(last) and cut <= last {
+      fail invalid("the cuts of axis {number} have to be strictly ascending")
+    }
+
+    cuts.push(cut)
+  }
+
+  cuts
+}
+
+fn bad_cut(number: Int, domain: Span) -> error.Error {
+  invalid(
+    "the cuts of axis {number} have to be whole, above {domain.low} and at most {domain.high}"
+  )
+}
+
+// Each cut is the lowest code of a band, and there's one more band below the first.
+fn of_bands(column: Size, cuts: [Code], columns: Columns) -> Axis {
+  domains = predicates.domains_of(columns)
+  groups = List.filled_by(cuts.size + 1, at => {
+    low = if at == 0 { domains[column].low } else { cuts[at - 1] }
+    high = if at == cuts.size { domains[column].high } else { cuts[at] - 1 }
+    band = Condition { column, allowed: Values.of([Span { low, high }]) }
+    Question.of(keys.canonicalize([band], domains), columns) else panic("a band's key is short")
+  })
+
+  Axis { groups }
+}
+
+fn of_predicates(listed: [Predicate], number: Int, columns: Columns) -> Axis {
+  if not (1 <= listed.size <= max_listed) {
+    fail invalid("axis {number} has to have 1 to 100 groups")
+  }
+
+  groups = listed.map(predicate => Question.read(predicate, columns))
+  for later, group in groups {
+    for earlier, other in groups[..later] {
+      if group.key.separating_column(other.key) is none {
+        fail overlap(groups, earlier, later, number)
+      }
+    }
+  }
+
+  Axis { groups }
+}
+
+// The keys are only in the sentence, which is sent to the analyst but isn't logged.
+fn overlap(groups: [Question], earlier: Size, later: Size, number: Int) -> error.Error {
+  refusal = error.bad_request(
+    "a possible row passes groups {earlier + 1} and {later + 1} of axis {number}",
+    code: "overlapping_groups",
+  )
+
+  error.with_sentence(refusal, `{keys}`, [
+    ("keys", "`{groups[earlier].text}` and `{groups[later].text}`"),
+  ])
+}
