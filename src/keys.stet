@@ -98,6 +98,9 @@ pub fn Key.matches(self, row: [Code]) -> Bool {
   true
 }
 
+// True if no possible row passes.
+pub fn Key.is_impossible(self) -> Bool { @allowed.any(set => set.spans.is_empty()) }
+
 // A column in which the two keys allow no value in common, or none if some row passes both.
 pub fn Key.separating_column(self, other: Key) -> Size? {
   require other.allowed.size == @allowed.size

@@ -1,6 +1,7 @@
 // A table of patients, for the tests of other modules.
 import filters
 import json
+import ./breakdowns { AskedBreakdown }
 import ./columns { Definition }
 import ./dataset { Cells }
 import ./values { Code }
@@ -115,4 +116,87 @@ pub fn Formula.has_alternatives(self, is_negated: Bool) -> Bool {
       (not is_negated and parts.size > 1) or parts.any(part => part.has_alternatives(is_negated))
     else => false
   }
+}
+
+pub type Cut = Int where 1 <= it <= 5
+pub type Formulas = List<Formula> where 1 <= it.size <= 3
+
+// An axis of the small table. `peeled` takes from each formula what the earlier ones pass, which
+// makes a list whose groups don't overlap.
+pub type SmallAxis =
+  | ages
+  | regions
+  | smokers
+  | bands(Cut, List<Cut>)
+  | listed(Formulas)
+  | peeled(Formulas)
+
+pub type SmallAxes = List<SmallAxis> where 1 <= it.size <= 3
+
+// A breakdown of the small table, for tests to generate. Its model follows the ticket's words, and
+// knows nothing of keys.
+pub data SmallBreakdown { predicate: Formula?, by: SmallAxes }
+
+fn rising(first: Cut, others: [Cut]) -> List<Cut> { Set.of([first] + others).keys().sorted() }
+
+pub fn SmallAxis.groups(self) -> List<Formula> {
+  match self {
+    :ages => List.filled_by(6, age => Formula.age(:equal, 2 * age))
+    :regions => Region.all.map(region => Formula.region(:equal, region))
+    :smokers => [:negated(:smoker), :smoker]
+    :bands(first, others) => {
+      edges: List<Int> = [0] + rising(first, others).map(cut => Int(cut)) + [6]
+      List.filled_by(edges.size - 1, at => {
+        Formula.all([:age(:at_least, 2 * edges[at]), :age(:less, 2 * edges[at + 1])])
+      })
+    }
+    :listed(formulas) => formulas
+    :peeled(formulas) => List.filled_by(formulas.size, at => {
+      Formula.all([formulas[at]] + formulas[..at].map(earlier => Formula.negated(earlier)))
+    })
+  }
+}
+
+fn SmallAxis.json(self) -> Text {
+  match self {
+    :ages => `{"column":"age"}`
+    :regions => `{"column":"region"}`
+    :smokers => `{"column":"smoker"}`
+    :bands(first, others) =>
+      json.object().put("column", "age").put("cuts", rising(first, others)).finish()
+    :listed(_) | :peeled(_) =>
+      json.object().put("groups", @groups().map(group => group.text())).finish()
+  }
+}
+
+pub fn SmallBreakdown.json(self) -> Text {
+  by = "\"by\":[{@by.map(axis => axis.json()).join(",")}]"
+  predicate = @predicate else return "\{{by}}"
+  "\{\"predicate\":{json.quote(predicate.text())},{by}}"
+}
+
+// Returns none if a predicate is too long.
+pub fn SmallBreakdown.asked(self) -> AskedBreakdown? { json.try_decode<AskedBreakdown>(@json()) }
+
+// Each cell that a possible row passes, as its predicate and then its groups.
+pub fn SmallBreakdown.cells(self) -> List<List<Formula>> {
+  var cells: List<List<Formula>> = [[@predicate else :all([])]]
+  for axis in @by {
+    cells = cells.flat_map(cell => axis.groups().map(group => cell + [group]))
+  }
+
+  cells.filter(cell => Formula.all(cell).truth_table().has(true))
+}
+
+pub fn SmallBreakdown.overlaps(self) -> Bool {
+  @by.any(axis => {
+    tables = axis.groups().map(group => group.truth_table())
+    List.filled_by(small_rows().size, row => tables.count(passes => passes[row])).any(n => n > 1)
+  })
+}
+
+// True if its predicate or one of its groups is of a kind that may be refused.
+pub fn SmallBreakdown.has_alternatives(self) -> Bool {
+  @predicate?.has_alternatives(false) == true
+    or @by.any(axis => axis.groups().any(group => group.has_alternatives(false)))
 }
