@@ -25,7 +25,30 @@ pub data AskedAxis {
 
 pub AskedAxis is Json { null_is_none = false }
 
-pub type Axis { pub readonly groups: List<Question> }
+// What's needed to find a row's group without trying each group's whole key.
+type Search =
+  | bands(column: Size, cuts: List<Code>)
+  // Each group has, for each earlier one, a column in which the two allow no value in common.
+  | listed(separating: List<List<Size>>)
+
+pub type Axis { pub readonly groups: List<Question>, search: Search }
+
+// The position of the only group that `row` could pass. It may pass none.
+pub fn Axis.candidate(self, row: [Code]) -> Size {
+  match @search {
+    :bands(column, cuts) => cuts.partition_point(cut => cut <= row[column])
+    :listed(separating) => {
+      // One value is enough to rule out either the candidate so far or the next group.
+      var candidate: Size = 0
+      for next in 1..@groups.size {
+        column = separating[next][candidate]
+        if @groups[next].key.allowed[column].has(row[column]) { candidate = next }
+      }
+
+      candidate
+    }
+  }
+}
 
 pub fn invalid(take reason: error.Sentence) -> error.Error {
   error.bad_request(reason, code: "bad_breakdown")
@@ -91,7 +114,7 @@ fn of_bands(column: Size, cuts: [Code], columns: Columns) -> Axis {
     Question.of(keys.canonicalize([band], domains), columns) else panic("a band's key is short")
   })
 
-  Axis { groups }
+  Axis { groups, search: :bands(column, cuts) }
 }
 
 fn of_predicates(listed: [Predicate], number: Int, columns: Columns) -> Axis {
@@ -100,15 +123,12 @@ fn of_predicates(listed: [Predicate], number: Int, columns: Columns) -> Axis {
   }
 
   groups = listed.map(predicate => Question.read(predicate, columns))
-  for later, group in groups {
-    for earlier, other in groups[..later] {
-      if group.key.separating_column(other.key) is none {
-        fail overlap(groups, earlier, later, number)
-      }
-    }
-  }
+  separating = List.filled_by(groups.size, later => List.filled_by(later, earlier => {
+    groups[later].key.separating_column(groups[earlier].key)
+      else fail overlap(groups, earlier, later, number)
+  }))
 
-  Axis { groups }
+  Axis { groups, search: :listed(separating) }
 }
 
 // The keys are only in the sentence, which is sent to the analyst but isn't logged.

@@ -6,6 +6,7 @@ import ./columns { Columns }
 import ./keys { Key }
 import ./predicates
 import ./questions { Predicate, Question }
+import ./values { Code }
 
 const max_axes = 3
 const max_key_bytes = 1_000_000
@@ -16,7 +17,17 @@ pub AskedBreakdown is Json
 // `picks` has the position of the cell's group in each axis.
 pub data Cell { picks: List<Size>, question: Question }
 
-pub type Breakdown { pub readonly axes: List<Axis>, pub readonly cells: List<Cell> }
+pub type Breakdown {
+  pub readonly axes: List<Axis>,
+  pub readonly cells: List<Cell>,
+  positions: Map<List<Size>, Size>,  // of the cells, by their picks
+}
+
+// The position of the cell that `row` passes, if there is one.
+pub fn Breakdown.cell_of(self, row: [Code]) -> Size? {
+  at = try @positions.get(@axes.map(axis => axis.candidate(row)))
+  if @cells[at].question.key.matches(row) { at } else { none }
+}
 
 // Fails with 400 if the breakdown isn't valid for these columns.
 pub fn Breakdown.read(asked: AskedBreakdown, columns: Columns) -> Breakdown {
@@ -30,7 +41,9 @@ pub fn Breakdown.read(asked: AskedBreakdown, columns: Columns) -> Breakdown {
   }
 
   cells = cells_of(predicate.key, by, columns)
-  Breakdown { axes: by, cells }
+  var positions = Map<List<Size>, Size>()
+  for at, cell in cells { positions[cell.picks] = at }
+  Breakdown { axes: by, cells, positions }
 }
 
 // The keys are measured as they're made, since all of them together could fill a request's memory.

@@ -2,6 +2,7 @@
 import error
 import json
 import server/store
+import ./breakdowns { Breakdown }
 import ./columns { CellReader, Column, Definition }
 import ./keys { Key }
 import ./values { Code }
@@ -64,6 +65,16 @@ pub fn Dataset.count(self, key: Key) -> Size {
   }
 
   count
+}
+
+// The count for each cell. It reads every row, but just once.
+pub fn Dataset.count_cells(self, breakdown: Breakdown) -> List<Size> {
+  var counts = List<Size>.filled(breakdown.cells.size, 0)
+  for row in @rows.all() {
+    if breakdown.cell_of(row.value().codes) is some(at) { counts[at] += 1 }
+  }
+
+  counts
 }
 
 // Returns the definition, or fails if there's none yet.

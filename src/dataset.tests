@@ -104,18 +104,54 @@ test "a count over all the columns is of the rows that the filter library passes
   expect dataset.count(key) == model.count((_, row) => passes[row])
 }
 
-test "each possible row is counted by its own values, and by no others" {
+// It has one copy of the first of `samples.small_rows`, two of the second, and so on.
+fn with_every_row() -> Dataset {
   var dataset = Dataset()
   dataset.define(samples.small())
-  rows = samples.small_rows()
-  for at in 0..rows.size {
+  for at in 0..samples.small_rows().size {
     copies = List.filled_by(at + 1, n => (RowId("{at}-{n}"), samples.small_cells(at)))
     dataset.change_rows(Map.of_pairs(copies), [])
   }
 
-  for at, row in rows {
+  dataset
+}
+
+test "each possible row is counted by its own values, and by no others" {
+  dataset = with_every_row()
+  for at, row in samples.small_rows() {
     region = samples.Region.all[row[1]].name
     predicate = "age = {row[0]} and region = '{region}' and smoker = {row[2] == 1}"
     expect dataset.count(predicates.read_key(predicate, samples.small().columns)) == at + 1
   }
+}
+
+test "each cell's count is of the rows that the filter library passes" (
+  small: samples.SmallBreakdown,
+) {
+  // breakdowns.tests has the ones that are refused.
+  breakdown = Breakdown.read(small.asked() else return, samples.small().columns) catch _ { return }
+  expect with_every_row().count_cells(breakdown) == small.cells().map(cell => {
+    passes = samples.Formula.all(cell).truth_table()
+    Size(List.filled_by(passes.size, at => if passes[at] { at + 1 } else { 0 }).sum())
+  })
+}
+
+// Different pairs of these groups are told apart by different columns, and some rows are in none.
+test "listed groups are counted as they would be alone, in any order" {
+  var groups: List<Text> = [
+    "age < 2 and smoker",
+    "age in (2, 4) and region = 'north'",
+    "region in ('south', 'west') and not smoker",
+    "false",
+    "age in (3, 5) and smoker",
+  ]
+
+  groups.swap(0, each(0..5))
+  groups.swap(4, each(0..5))
+  (dataset, columns) = (with_every_row(), samples.small().columns)
+  body = "\{\"by\":[{json.object().put("groups", groups).finish()}]}"
+  expect dataset.count_cells(Breakdown.read(json.decode<breakdowns.AskedBreakdown>(body), columns))
+    == groups
+      .filter(group => group != "false")
+      .map(group => dataset.count(predicates.read_key(group, columns)))
 }
