@@ -10,8 +10,9 @@ pub data Budget { limit: Amount, spent: Amount = 0 } where spent <= limit
 
 pub fn Budget.remaining(self) -> Amount { @limit - @spent }
 
-// `count` has noise in it, and `epsilon` is what it cost.
-pub data Answer { count: Int, epsilon: Cost, paid_by: Text }
+// `count` has noise in it, which was drawn at `epsilon`. That's also what it cost, unless it shares
+// the charge for the first new cell of its breakdown.
+pub data Answer { count: Int, epsilon: Cost, paid_by: Text, shares_charge: Bool = false }
 
 pub type Ledger {
   pub readonly budgets: store.Table<Text, Budget> = store.Table(),  // by analyst
@@ -131,9 +132,18 @@ pub fn Ledger.spending_adds_up(self, before: Ledger) -> Bool {
   answers.totals_match(
     before.answers,
     key: answer => answer.paid_by,
-    amount: answer => answer.epsilon.units,
+    amount: answer => if answer.shares_charge { 0 } else { answer.epsilon.units },
     totals: budgets,
     totals_before: before.budgets,
     total: budget => budget.spent.units,
   )
+}
+
+// True if whoever has added any answers since `before` has paid exactly their epsilon, just once.
+pub fn Ledger.charges_one_epsilon(self, before: Ledger) -> Bool {
+  @answers.all_changes(before.answers, (_, _, now) => {
+    answer = now else return true
+    @budget_of(answer.paid_by).spent.units
+      == before.budget_of(answer.paid_by).spent.units + answer.epsilon.units
+  })
 }

@@ -40,3 +40,24 @@ test "an analyst is charged for just their new answers" {
     ledger.set_spent(analyst, spent)
   }) == (analyst == "ann" and spent == 0.2)
 }
+
+const sharing = Answer { ..answer, shares_charge: true }
+
+test "a change's new answers cost one epsilon" {
+  (first, second) = (each(answer, sharing), each(answer, sharing))
+  spent: Amount = each(0.1, 0.2, 0.3)
+  expect is_allowed(ledger => {
+    ledger.answers.put((1, "age = 1"), first)
+    ledger.answers.put((1, "age = 2"), second)
+    ledger.set_spent("ann", spent)
+  }) == (first != second and spent == 0.2)
+}
+
+test "an answer can't share another analyst's charge, or one for another epsilon" {
+  freeloader = each(Answer { ..sharing, paid_by: "bo" }, Answer { ..sharing, epsilon: 10 })
+  expect not is_allowed(ledger => {
+    ledger.add_answer("age = 1")
+    ledger.answers.put((1, "age = 2"), freeloader)
+    ledger.set_spent("ann", 0.2)
+  })
+}

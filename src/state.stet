@@ -49,5 +49,9 @@ pub State is saved_state.Stored {
     kept_spending =
       tx.keeps_rule("an analyst is charged for just their new answers", spending_adds_up)
     proved require kept_spending
+
+    one_epsilon = ledger.charges_one_epsilon(before.ledger)
+    kept_one_epsilon = tx.keeps_rule("a change's new answers cost one epsilon", one_epsilon)
+    proved require kept_one_epsilon
   }
 }
