@@ -12,7 +12,7 @@ limits src/main.stet
   only src/state may use src/dataset.Dataset.has_same_contents, src/dataset.Dataset.version_follows
   // A function that's added to these two modules is closed to analysts' routes until it's listed.
   only src/counts, src/ledger, src/state, src/table_routes may use src/dataset.stet except src/dataset.Dataset.defined, src/dataset.Dataset.current_version
-  only src/ledger may use src/counts.stet except src/counts.count
+  only src/ledger may use src/counts.stet except src/counts.count, src/counts.count_cells
   // This may disable or enable any account, and is only for appointing the owner at a start.
   only src/accounts may use members.allowed_by_app
   nobody may use saved_state.Tx.skip_proof

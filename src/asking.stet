@@ -7,6 +7,7 @@ import server/rules
 import server/saved_state
 import server/slots
 import server/verbs { Verbs }
+import ./breakdowns { AskedBreakdown }
 import ./counts
 import ./questions { Predicate }
 import ./replies
@@ -17,6 +18,11 @@ pub fn add_routes(edit router: http.Router<Text>) {
   router.with(http.Options { caller_kinds: ["team_key"] }, group => {
     group.read("GET /budget", show_budget)
     group.write("POST /counts", ask)
+
+    // A breakdown may have 122 predicates of 8,000 bytes, and JSON may take six for each byte.
+    group.with(http.Options { max_body: 6_000_000, cpu: 2s }, large => {
+      large.write("POST /breakdowns", ask_breakdown)
+    })
   })
 
   router.with(
@@ -58,10 +64,15 @@ spec fn is_snapshot(state: State) -> Bool {
   any saved_state.Database<State>.state(_) returned seen { identical(seen.value, state) }
 }
 
-data Asked is Json { predicate: Predicate }
-
 // An analyst's questions take turns, so that each sees what the last one cost before it's counted.
 // Otherwise a budget for one would have hundreds counted, and their times could be averaged.
+fn in_turn(caller: SignedIn<Text>, respond: fn() -> Response fails error.Error) -> Response {
+  slots.run_when_free(name_of(caller), () => 1, 20s, respond)
+    else fail error.new(429, "too many of your questions are waiting", code: "busy")
+}
+
+data Asked is Json { predicate: Predicate }
+
 fn ask(caller: SignedIn<Text>, request: Request, asked: Asked) -> Response {
   claim answer.calls.size <= 1
   claim before answer(who, _, passed) { identical(who, caller) and passed == asked }
@@ -69,8 +80,7 @@ fn ask(caller: SignedIn<Text>, request: Request, asked: Asked) -> Response {
     any answer(_, _, _) returned reply { identical(reply, result) }
   }
 
-  slots.run_when_free(name_of(caller), () => 1, 20s, () => answer(caller, request, asked))
-    else fail error.new(429, "too many of your questions are waiting", code: "busy")
+  in_turn(caller, () => answer(caller, request, asked))
 }
 
 // The question is read and counted in one snapshot, and answered for that version even if the table
@@ -128,4 +138,23 @@ fn answer(caller: SignedIn<Text>, request: Request, asked: Asked) -> Response {
 
     replies.counted(edit state.ledger, analyst, exact)
   })
+}
+
+fn ask_breakdown(caller: SignedIn<Text>, request: Request, asked: AskedBreakdown) -> Response {
+  in_turn(caller, () => answer_breakdown(caller, request, asked))
+}
+
+// This takes the same steps as `answer`, for the same reasons.
+fn answer_breakdown(caller: SignedIn<Text>, request: Request, asked: AskedBreakdown) -> Response {
+  (analyst, seen) = (name_of(caller), database.state())
+  breakdown = request.compute(() => replies.breakdown(seen, asked))
+  if replies.cells_settled(seen, analyst, breakdown) is some(response) { return response }
+
+  tally = counts.count_cells(request, seen, breakdown)
+  author = rules.caller(caller).ignore_idempotency_key()
+  database.write(
+    request,
+    author,
+    (state, _) => replies.cells_counted(edit state.ledger, analyst, tally),
+  )
 }

@@ -131,14 +131,20 @@ fn of_predicates(listed: [Predicate], number: Int, columns: Columns) -> Axis {
   Axis { groups, search: :listed(separating) }
 }
 
-// The keys are only in the sentence, which is sent to the analyst but isn't logged.
+// An error's reason is logged, so the keys go beside it, for `overlap_message`.
 fn overlap(groups: [Question], earlier: Size, later: Size, number: Int) -> error.Error {
   refusal = error.bad_request(
     "a possible row passes groups {earlier + 1} and {later + 1} of axis {number}",
     code: "overlapping_groups",
   )
 
-  error.with_sentence(refusal, `{keys}`, [
-    ("keys", "`{groups[earlier].text}` and `{groups[later].text}`"),
-  ])
+  named: List<(Text, Text)> = [("first", groups[earlier].text), ("second", groups[later].text)]
+  error.with_sentence(refusal, `{first} overlaps {second}`, named)
+}
+
+// What to tell the analyst, if `failure` is a refusal of overlapping groups.
+pub fn overlap_message(failure: error.Error) -> Text? {
+  if failure.client_code() != "overlapping_groups" { return none }
+  (_, named) = try failure.sentence()
+  "{failure.public_message()}: {named.map(((_, key)) => "`{key}`").join(" and ")}"
 }

@@ -4,6 +4,7 @@ import logging
 import server/cached
 import server/http { Request }
 import server/saved_state
+import ./breakdowns { Breakdown }
 import ./dataset { Version }
 import ./epsilon { Cost }
 import ./noise
@@ -67,6 +68,35 @@ pub fn count(request: Request, state: Frozen<State>, question: Question) -> Exac
   )
 
   Exact { version, key: question.text, epsilon, count: rows }
+}
+
+// The count for each cell of a breakdown, all at one version of the table.
+pub type Tally {
+  pub readonly breakdown: Frozen<Breakdown>,
+  pub readonly version: Version,
+  pub readonly epsilon: Cost,
+  pub readonly cells: List<Exact>,
+}
+
+data CellsCacheKey is Json { version: Int, keys: List<Text> }
+
+// Like `count`, for a whole breakdown, which is one entry in the cache.
+pub fn count_cells(request: Request, state: Frozen<State>, breakdown: Frozen<Breakdown>) -> Tally {
+  (version, epsilon) = (state.dataset.current_version(), state.dataset.defined().epsilon)
+  keys = breakdown.cells.map(cell => Text(cell.question.text))
+  rows = cached.any_answer(
+    "exact_cells",
+    forever,
+    CellsCacheKey { version: version.number(), keys },
+    () => {
+      logging.info("count rows", [("version", "{version.number()}")])
+      saved_state.read(request, state, seen => seen.dataset.count_cells(breakdown))
+    },
+  )
+
+  cells =
+    List.filled_by(keys.size, at => Exact { version, key: keys[at], epsilon, count: rows[at] })
+  Tally { breakdown, version, epsilon, cells }
 }
 
 // It can be negative. Raising it to 0 would bias an analyst's sums.

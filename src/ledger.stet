@@ -1,7 +1,7 @@
 // Each analyst's privacy budget, and the answers that they've paid for. Only this module can edit
 // the tables.
 import server/store
-import ./counts { Exact }
+import ./counts { Exact, Tally }
 import ./dataset { Version }
 import ./epsilon { Amount, Cost }
 import ./noise
@@ -116,6 +116,32 @@ pub fn Ledger.answer(edit self, analyst: Str, exact: Exact) -> Outcome {
   budget = @budget_of(analyst)
   answer = Answer { count: exact.with_noise(), epsilon: exact.epsilon, paid_by: analyst }
   @budgets.put(analyst, Budget { ..budget, spent: budget.spent + exact.epsilon })
+  @answers.insert((exact.version.number(), exact.key), answer)
+  :fresh(answer)
+}
+
+// Answers each cell of a breakdown. The first new one is charged for, and the others share that
+// charge. If the analyst can't pay it, every new cell is refused.
+pub fn Ledger.answer_cells(edit self, analyst: Str, tally: Tally) -> List<Outcome> {
+  var outcomes = List<Outcome>(), has_paid = false
+  for exact in tally.cells {
+    outcome = if has_paid { @answer_prepaid(analyst, exact) } else { @answer(analyst, exact) }
+    if outcome is :fresh(_) { has_paid = true }
+    outcomes.push(outcome)
+  }
+
+  outcomes
+}
+
+fn Ledger.answer_prepaid(edit self, analyst: Str, exact: Exact) -> Outcome {
+  if @answers.get((exact.version.number(), exact.key)) is some(stored) { return :repeated(stored) }
+  answer = Answer {
+    count: exact.with_noise(),
+    epsilon: exact.epsilon,
+    paid_by: analyst,
+    shares_charge: true,
+  }
+
   @answers.insert((exact.version.number(), exact.key), answer)
   :fresh(answer)
 }

@@ -3,6 +3,7 @@
 
 import cores
 import error
+import json
 import logging
 import settings
 import system
@@ -15,6 +16,7 @@ import server/saved_state
 import ./accounts
 import ./analysts
 import ./asking
+import ./axes
 import ./counts
 import ./dataset
 import ./ledger
@@ -27,10 +29,17 @@ import ./table_routes
 // The only way from the rows to an analyst is through a count, its noise and then the ledger.
 claim never uses dataset.Dataset.count except [counts.count]
 claim never uses noise.draw except [counts.Exact.with_noise]
-claim never uses counts.Exact.with_noise except [ledger.Ledger.answer]
-claim never uses ledger.Ledger.answer except [replies.counted]
+claim never uses counts.Exact.with_noise except [ledger.Ledger.answer, ledger.Ledger.answer_prepaid]
+claim never uses ledger.Ledger.answer except [replies.counted, ledger.Ledger.answer_cells]
 claim never uses replies.counted except [asking.answer]
 claim never uses asking.answer except [asking.ask]
+
+// A breakdown takes the same way, and only its cells can share a charge.
+claim never uses dataset.Dataset.count_cells except [counts.count_cells]
+claim never uses ledger.Ledger.answer_prepaid except [ledger.Ledger.answer_cells]
+claim never uses ledger.Ledger.answer_cells except [replies.cells_counted]
+claim never uses replies.cells_counted except [asking.answer_breakdown]
+claim never uses asking.answer_breakdown except [asking.ask_breakdown]
 
 // Noise is only drawn in a change, whose response isn't sent unless it has been saved.
 claim before noise.draw(_) inside saved_state.Database.write { true }
@@ -45,8 +54,10 @@ claim never uses dataset.Dataset.define except [table_routes.define]
 claim never uses dataset.Version.number except [
   table_routes.change_rows,
   counts.count,
+  counts.count_cells,
   ledger.Ledger.settled,
   ledger.Ledger.answer,
+  ledger.Ledger.answer_prepaid,
 ]
 
 fn add_routes(edit router: http.Router<Text>) {
@@ -64,6 +75,13 @@ fn sign_in(request: http.SignInRequest) -> auth.SignIn<Text> {
 // A 5xx has an x-request-id. The library's own numbers the server's requests, which counts the rows
 // if they're added one at a time, so this puts a random one in its place.
 fn errors(request: http.Request, failure: error.Error) -> http.Response {
+  if axes.overlap_message(failure) is some(message) {
+    return http.json(
+      400,
+      json.object().put("error", failure.client_code()).put("message", message).finish(),
+    )
+  }
+
   response = http.coded_errors(request, failure)
   if response.status < 500 { return response }
   id = "{uuid.v4(Random.bytes(16))}"

@@ -607,6 +607,159 @@ test "a question is free exactly when an equivalent one has been answered" (step
   })
 }
 
+// The six patients of the ticket for breakdowns.
+fn set_up_six(epsilon: Str) -> TestClient {
+  owner = log_in_owner()
+  expect owner.put("/table", three_regions(epsilon)).status() == 200
+  rows = json.object()
+    .put("p1", patient(10))
+    .put("p2", patient(18, "north", true))
+    .put("p3", patient(64))
+    .put("p4", patient(65, "south", true))
+    .put("p5", patient(70, "south", true))
+    .put("p6", patient(80))
+  expect owner.post("/rows", json.object().object("put", rows).finish()).status() == 200
+  owner
+}
+
+fn three_regions(epsilon: Str) -> Text {
+  patients_json.replace(`,"west"`, "").replace("0.100", epsilon)
+}
+
+fn break_down(analyst: TestClient, body: Str) -> Reply { analyst.post("/breakdowns", body) }
+
+// One field of each cell, as JSON.
+fn of_cells(reply: Reply, field: Str) -> List<Text> {
+  List.filled_by(reply.int_at("cells.size"), at => reply.json_at("cells.{at}.{field}"))
+}
+
+fn counts_in(reply: Reply) -> Text { of_cells(reply, "count").join(" ") }
+
+fn bill(reply: Reply) -> Text {
+  "{reply.json_at("charged")}, leaving {reply.json_at("remaining")}"
+}
+
+fn refusal(reply: Reply) -> Text { "{reply.status()} {reply.text_at("error")}" }
+
+const by_region_and_band = `{"by":[{"column":"region"},{"column":"age","cuts":[18,65]}]}`
+const by_region = `{"by":[{"column":"region"}]}`
+const by_smoker = `{"by":[{"column":"smoker"}]}`
+const by_age = `{"by":[{"column":"age"}]}`
+
+// These are the ticket's cases 1 to 3, 5 and 6.
+test "a breakdown costs one epsilon, and shares its answers with single counts" with scenarios {
+  with_server(() => {
+    owner = set_up_six("10")
+    (ann, bo) = (add_analyst(owner, "ann", "30"), add_analyst(owner, "bo", "10"))
+
+    single = ask(ann, `region = "north" and age > 64`)
+    expect single.int_at("count") == 1 and bill(single) == "10.000, leaving 20.000"
+    first = break_down(ann, by_region_and_band)
+    expect counts_in(first) == "1 2 1 0 0 2 0 0 0" and bill(first) == "10.000, leaving 10.000"
+    expect first.json_at("cells.0.groups") == `["region = \"north\"","age <= 17"]`
+    expect first.text_at("cells.0.key") == `age <= 17 and region = "north"`
+    expect of_cells(first, "repeated") == List.filled_by(9, at => "{at == 2}")
+
+    alone = ask(bo, `age > 64 and region = "south"`)
+    expect alone.int_at("count") == 2 and alone.json_at("repeated") == "true"
+    expect bill(alone) == "0.000, leaving 10.000"
+    turned = break_down(bo, `{"by":[{"groups":["age > 64","age < 18"]},{"column":"region"}]}`)
+    expect counts_in(turned) == "1 2 0 1 0 0" and bill(turned) == "0.000, leaving 10.000"
+    expect turned.json_at("cells.0.groups") == `["age >= 65","region = \"north\""]`
+    expect not of_cells(turned, "repeated").has("false")
+
+    smokers =
+      break_down(bo, `{"predicate":"smoker and age >= 18","by":[{"column":"age","cuts":[18,65]}]}`)
+    expect of_cells(smokers, "key")
+      == [`"age >= 18 and age <= 64 and smoker = true"`, `"age >= 65 and smoker = true"`]
+    expect counts_in(smokers) == "1 2" and bill(smokers) == "10.000, leaving 0.000"
+    expect break_down(bo, `{"predicate":"age > 200","by":[{"column":"region"}]}`).body
+      == `{"cells":[],"charged":0.000,"remaining":0.000}`
+    expect refusal(break_down(bo, by_smoker)) == "402 over_budget"
+    smoking = ask(ann, "smoker")
+    expect smoking.int_at("count") == 3 and bill(smoking) == "10.000, leaving 0.000"
+    expect break_down(bo, by_smoker).body == ask(bo, "not smoker").body
+    expect refusal(break_down(bo, by_smoker)) == "402 over_budget"
+
+    _ = owner.put("/table", three_regions("5"))
+    _ = owner.put("/analysts/ann", `{"budget":35}`)
+
+    // Three patients don't smoke, and the tests' seed adds a noise of 1 to that.
+    mixed = break_down(ann, by_smoker)
+    expect mixed.body
+      == `{"cells":[`
+        + `{"groups":["smoker = false"],"key":"smoker = false","count":4,"epsilon":5.000,"repeated":false},`
+        + `{"groups":["smoker = true"],"key":"smoker = true","count":3,"epsilon":10.000,"repeated":true}`
+        + `],"charged":5.000,"remaining":0.000}`
+    expect break_down(bo, by_smoker).body
+      == mixed.body
+        .replace(`"repeated":false`, `"repeated":true`)
+        .replace(`"charged":5`, `"charged":0`)
+
+    kill()
+    start([])
+    again = break_down(ann, by_region_and_band)
+    expect counts_in(again) == counts_in(first) and bill(again) == "0.000, leaving 0.000"
+    expect not of_cells(again, "repeated").has("false")
+    _ = put_patient(owner, "p1", 11)
+    expect refusal(break_down(ann, by_region_and_band)) == "402 over_budget"
+    _ = owner.put("/analysts/ann", `{"budget":40}`)
+    renewed = break_down(ann, by_region_and_band)
+    expect of_cells(renewed, "repeated") == List.filled(9, "false")
+    expect of_cells(renewed, "epsilon") == List.filled(9, "5.000")
+    expect bill(renewed) == "5.000, leaving 0.000"
+  })
+}
+
+// The ticket's case 4, and some malformed bodies, each with its error's code.
+const refused_breakdowns: List<(Text, Text)> = [
+  (`{"by":[{"groups":["age >= 65","smoker"]}]}`, "overlapping_groups"),
+  (`{"predicate":"age < 18","by":[{"groups":["age >= 65","smoker"]}]}`, "overlapping_groups"),
+  (`{"by":[{"groups":["age > 100","age > 110"]}]}`, "overlapping_groups"),
+  (`{"by":[{"column":"age","cuts":[65,18]}]}`, "bad_breakdown"),
+  (`{"by":[{"column":"age","cuts":[18,18]}]}`, "bad_breakdown"),
+  (`{"by":[{"column":"age","cuts":[0]}]}`, "bad_breakdown"),
+  (`{"by":[{"column":"age","cuts":[121]}]}`, "bad_breakdown"),
+  (`{"by":[{"column":"age","cuts":[]}]}`, "bad_breakdown"),
+  (`{"by":[{"column":"age","cuts":[18.5]}]}`, "bad_breakdown"),
+  (`{"by":[{"column":"region","cuts":[1]}]}`, "bad_breakdown"),
+  (`{"by":[{"column":"height"}]}`, "bad_breakdown"),
+  (`{"by":[]}`, "bad_breakdown"),
+  (
+    `{"by":[{"column":"smoker"},{"column":"smoker"},{"column":"smoker"},{"column":"smoker"}]}`,
+    "bad_breakdown",
+  ),
+  (`{"by":[{"column":"age"},{"column":"age"}]}`, "bad_breakdown"),
+  (`{"by":[{"groups":["age > 60 or smoker"]}]}`, "bad_predicate"),
+  (`{}`, "bad_request"),
+  (`{"by":[{}]}`, "bad_request"),
+  (`{"by":[{"column":"age","cut":[18]}]}`, "unknown_name"),
+  (`{"predicate":null,"by":[{"column":"age"}]}`, "bad_request"),
+]
+
+test "a breakdown that's refused costs nothing, and is refused whatever the budget" with scenarios {
+  budget = each("0", "10")
+  with_server(() => {
+    owner = set_up_six("10")
+    (ann, since) = (add_analyst(owner, "ann", budget), checkpoint())
+    for (body, code) in refused_breakdowns { expect refusal(break_down(ann, body)) == "400 {code}" }
+    for predicate in refused_predicates {
+      (quoted, alone) = (json.quote(predicate), ask(ann, predicate).body)
+      expect break_down(ann, "\{\"predicate\":{quoted},\"by\":[\{\"column\":\"age\"}]}").body
+        == alone
+      expect break_down(ann, "\{\"by\":[\{\"groups\":[{quoted}]}]}").body == alone
+    }
+
+    overlapping = `{"by":[{"column":"region"},{"groups":["age > 64","false","smoker"]}]}`
+    expect break_down(ann, overlapping).text_at("message")
+      == "a possible row passes groups 1 and 3 of axis 2: `age >= 65` and `smoker = true`"
+    expect not since.was_logged("smoker")
+    expect break_down(owner, by_region).status() == 401
+    expect break_down(anonymous(), by_region).status() == 401
+    expect spent(ann) == "0.000" and times_counted(since) == 0
+  })
+}
+
 // In one world, the owner adds a patient of 70. In the other they add that one and then forty
 // children, one at a time. So the size and the version differ, as do most counts, but none that
 // leaves out the children.
@@ -646,6 +799,8 @@ test "an analyst with no budget can't tell two tables apart" with scenarios {
     }
 
     for predicate in refused_predicates { expect ask(bo, predicate).status() == 400 }
+    for body in [by_age, by_region_and_band] { expect break_down(bo, body).status() == 402 }
+    for (body, _) in refused_breakdowns { expect break_down(bo, body).status() == 400 }
   })
 }
 
@@ -656,21 +811,25 @@ test "an analyst can only tell two tables apart by a noisy count" with scenarios
     worlds => {
       owner = log_in_owner()
       _ = owner.put("/table", patients_json)
-      (ann, bo) = (add_analyst(owner, "ann", "0.3"), add_analyst(owner, "bo", "0"))
+      (ann, bo) = (add_analyst(owner, "ann", "0.4"), add_analyst(owner, "bo", "0"))
       expect ask(ann, "true").status() == 200
       add_secret_patients(edit worlds, owner, [ann, bo])
+      adults =
+        `{"predicate":"age >= 18","by":[{"column":"age","cuts":[18,65]},{"column":"smoker"}]}`
       for analyst in [ann, bo] {
         expect ask(analyst, "age > 60").status() == 200 and ask(analyst, "smoker").status() == 200
+        expect break_down(analyst, adults).status() == 200
+        expect break_down(analyst, by_age).status() == 402
         expect ask(analyst, "true").status() == 402
         for predicate in refused_predicates { expect ask(analyst, predicate).status() == 400 }
       }
 
       _ = owner.put("/analysts/ann", `{"budget":1}`)
       set_disk_fault(:full)
-      expect ask(ann, "age < 18").status() == 507
+      expect ask(ann, "age < 18").status() == 507 and break_down(ann, by_age).status() == 507
       set_disk_fault(:ok)
     },
-    except: ["POST /counts"],
+    except: ["POST /counts", "POST /breakdowns"],
   )
 }
 
@@ -683,8 +842,12 @@ fn set_up_customer(name: Str) -> Customer {
 
   put_patients(owner, 0, 2)
   _ = owner.post("/rows", `{"remove":["p0"]}`)
-  analyst = add_analyst(owner, name, "0.2")
+  analyst = add_analyst(owner, name, "0.3")
   _ = ask(analyst, "age > 60")
+  _ = break_down(
+    analyst,
+    `{"predicate":"age > 5","by":[{"column":"age","cuts":[18]},{"groups":["smoker","not smoker"]}]}`,
+  )
   spare = new_key(owner, name)
   Customer {
     people: [analyst],

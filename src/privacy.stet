@@ -2,14 +2,19 @@
 // calls this code.
 import error
 import server/http { Response }
+import ./breakdowns { AskedBreakdown, Breakdown }
 import ./questions { Predicate }
 import ./replies
 import ./state { State }
 
 // Every route of asking.stet. Add a case for each new one.
-pub type Call = table | budget | counts(Predicate)
+pub type Call = table | budget | counts(Predicate) | breakdowns(AskedBreakdown)
 
-type Outcome = replied(Response) | refused(error.Error) | needs_count(key: Text)
+type Outcome =
+  | replied(Response)
+  | refused(error.Error)
+  | needs_count(key: Text)
+  | needs_tally(Frozen<Breakdown>)
 
 fn attempt(state: State, analyst: Str, call: Call) -> Outcome {
   match call {
@@ -18,6 +23,10 @@ fn attempt(state: State, analyst: Str, call: Call) -> Outcome {
     :counts(predicate) => {
       key = replies.question(state, predicate).text
       :replied(replies.settled(state, analyst, key) else return :needs_count(key))
+    }
+    :breakdowns(asked) => {
+      breakdown = replies.breakdown(state, asked)
+      :replied(replies.cells_settled(state, analyst, breakdown) else return :needs_tally(breakdown))
     }
   }
 }

@@ -4,8 +4,9 @@ import error
 import json { Json }
 import server/http { Response }
 import ./analysts
+import ./breakdowns { AskedBreakdown, Breakdown, group_texts }
 import ./columns { Definition }
-import ./counts { Exact }
+import ./counts { Exact, Tally }
 import ./epsilon { Amount, Cost }
 import ./ledger { Answer, Budget, Ledger, Outcome, can_pay }
 import ./noise
@@ -117,13 +118,17 @@ fn over_budget() -> error.Error {
   error.new(402, "a new question costs more than is left of your budget", code: "over_budget")
 }
 
-fn respond(key: Str, outcome: Outcome, budget: Budget) -> Response {
-  (answer, repeated) = match outcome {
+// The answer, and whether it's a repeat.
+fn granted(outcome: Outcome) -> (Answer, Bool) {
+  match outcome {
     :fresh(drawn) => (drawn, false)
     :repeated(stored) => (stored, true)
     :refused => fail over_budget()
   }
+}
 
+fn respond(key: Str, outcome: Outcome, budget: Budget) -> Response {
+  (answer, repeated) = granted(outcome)
   http.json_of(200, CountResponse {
     key,
     count: answer.count,
@@ -132,4 +137,46 @@ fn respond(key: Str, outcome: Outcome, budget: Budget) -> Response {
     charged: if repeated { 0 } else { answer.epsilon },
     remaining: budget.remaining(),
   })
+}
+
+pub fn breakdown(state: State, asked: AskedBreakdown) -> Frozen<Breakdown> {
+  Frozen.of(Breakdown.read(asked, state.dataset.defined().columns))
+}
+
+// The reply to a breakdown that needs no count. Returns none for one with a new cell that `analyst`
+// can afford.
+pub fn cells_settled(state: State, analyst: Str, asked: Breakdown) -> Response? {
+  (version, cost) = (state.dataset.current_version(), state.dataset.defined().epsilon)
+  var outcomes = List<Outcome>()
+  for cell in asked.cells {
+    outcomes.push(try state.ledger.settled(analyst, version, cell.question.text, cost))
+  }
+
+  respond_with_cells(asked, outcomes, state.ledger.budget_of(analyst))
+}
+
+// The reply to a breakdown that has been counted.
+pub fn cells_counted(edit ledger: Ledger, analyst: Str, tally: Tally) -> Response {
+  outcomes = ledger.answer_cells(analyst, tally)
+  respond_with_cells(tally.breakdown, outcomes, ledger.budget_of(analyst))
+}
+
+data CellResponse { groups: List<Predicate>, key: Text, count: Int, epsilon: Cost, repeated: Bool }
+data BreakdownResponse is Json { cells: List<CellResponse>, charged: Amount, remaining: Amount }
+
+fn respond_with_cells(asked: Breakdown, outcomes: [Outcome], budget: Budget) -> Response {
+  var cells = List<CellResponse>(), charged: Amount = 0
+  for at, cell in asked.cells {
+    (answer, repeated) = granted(outcomes[at])
+    if not repeated { charged = answer.epsilon }
+    cells.push(CellResponse {
+      groups: group_texts(asked.axes, cell.picks),
+      key: cell.question.text,
+      count: answer.count,
+      epsilon: answer.epsilon,
+      repeated,
+    })
+  }
+
+  http.json_of(200, BreakdownResponse { cells, charged, remaining: budget.remaining() })
 }
