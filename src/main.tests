@@ -760,6 +760,179 @@ test "a breakdown that's refused costs nothing, and is refused whatever the budg
   })
 }
 
+// The ticket's case 7. Most of these cells have no rows, so their counts are just noise.
+test "analysts who send one breakdown at the same moment share its cells and one charge"
+    with scenarios {
+  with_server(() => {
+    owner = set_up_six("0.1")
+    analysts = List.filled_by(8, n => add_analyst(owner, "analyst{n}", "1"))
+    replies = simulate(only: [], () => tasks.map_index(8, at => break_down(analysts[at], by_age)))
+    counts = replies.map(
+      reply => json.parse(reply.body).at("cells").items().map(cell => cell.at("count").int())
+    )
+    expect counts.all(own => own == counts[0]) and counts[0].size == 121
+    expect Set.of(counts[0]).size > 30
+    expect replies.map(reply => reply.json_at("charged")).sorted()
+      == List<Text>.filled(7, "0.000") + ["0.100"]
+    expect analysts.map(analyst => spent(analyst)).sorted()
+      == List<Text>.filled(7, "0.000") + ["0.100"]
+  })
+}
+
+// The noise is large, so a second draw would show.
+test "a cell has one answer, even while it's asked alone and in another breakdown" with scenarios {
+  with_server(() => {
+    owner = set_up_six("0.001")
+    analysts = ["ann", "bo", "cy"].map(name => add_analyst(owner, name, "1"))
+    replies = simulate(only: [], () => tasks.map_index(3, at => match at {
+      0 => ask(analysts[0], "smoker")
+      1 => break_down(analysts[1], by_smoker)
+      else => break_down(analysts[2], `{"by":[{"groups":["smoker","not smoker and age > 60"]}]}`)
+    }))
+
+    smokers = [
+      replies[0].int_at("count"),
+      replies[1].int_at("cells.1.count"),
+      replies[2].int_at("cells.0.count"),
+    ]
+    expect Set.of(smokers).size == 1
+    expect replies.sum(reply => reply.body.count(`"repeated":false`)) == 3
+    for at, reply in replies {
+      cost = if reply.body.contains(`"repeated":false`) { "0.001" } else { "0.000" }
+      expect reply.json_at("charged") == cost and spent(analysts[at]) == cost
+    }
+  })
+}
+
+test "whatever fails, a breakdown's cells and their charge are saved together or not at all"
+    with scenarios {
+  with_server(() => {
+    owner = set_up_six("0.001")
+    (ann, bo) = (add_analyst(owner, "ann", "1"), add_analyst(owner, "bo", "0"))
+    reply = simulate(() => break_down(ann, by_region))
+    power_loss()
+    start([])
+    is_saved = spent(ann) == "0.001"
+    alone = ["north", "south", "east"].map(region => ask(bo, "region = '{region}'"))
+    expect alone.all(cell => cell.status() == if is_saved { 200 } else { 402 })
+
+    retry = break_down(ann, by_region)
+    expect of_cells(retry, "repeated") == List.filled(3, "{is_saved}") and spent(ann) == "0.001"
+    if is_saved {
+      expect of_cells(retry, "count") == alone.map(cell => cell.json_at("count"))
+    }
+
+    if reply.end is :status(200) { expect is_saved and counts_in(reply) == counts_in(retry) }
+  })
+}
+
+// The disk is slow, so they all arrive before the first has been charged for.
+test "breakdowns take turns with the analyst's other questions" with scenarios {
+  starts_alone = each(false, true)
+  with_server(() => {
+    ann = add_analyst(set_up_six("1"), "ann", "1")
+    since = checkpoint()
+    set_disk_fault(:slow(1s))
+    statuses = tasks.map_index(10, at => {
+      _ = tasks.sleep(10ms * at)
+      if (at % 2 == 0) == starts_alone { return ask(ann, "age != {at}").status() }
+      break_down(ann, "\{\"by\":[\{\"column\":\"age\",\"cuts\":[{at + 1}]}]}").status()
+    })
+
+    expect statuses == [200] + List.filled(9, 402) and times_counted(since) == 1
+  })
+}
+
+test "a budget that's lowered while a breakdown is on its way buys no cell" with scenarios {
+  with_server(() => {
+    owner = set_up_six("1")
+    (ann, since) = (add_analyst(owner, "ann", "1"), checkpoint())
+    set_disk_fault(:slow(1s))
+    statuses = tasks.map_index(2, at => {
+      if at == 0 { return owner.put("/analysts/ann", `{"budget":0}`).status() }
+      _ = tasks.sleep(100ms)
+      break_down(ann, by_region).status()
+    })
+
+    expect statuses == [200, 402] and times_counted(since) == 1
+    expect spent(ann) == "0.000" and stored_rows("ledger.answers").is_empty()
+  })
+}
+
+test "a breakdown that races a change has all its cells from one version" with scenarios {
+  with_server(() => {
+    owner = set_up_table("10")
+    ann = add_analyst(owner, "ann", "100").with_header("idempotency-key", "always-the-same")
+    raced = simulate(only: [], () => tasks.map_index(2, at => {
+      if at == 0 { return counts_in(break_down(ann, by_region)) }
+      put_patients(owner, 100, 200)
+      ""
+    }))[0]
+
+    expect counts_in(break_down(ann, by_region)) == "100 100 0 0"
+    expect (raced, spent(ann)) is ("50 50 0 0", "20.000") | ("100 100 0 0", "10.000")
+  })
+}
+
+test "a breakdown's exact counts are kept until the table changes" with scenarios {
+  with_server(() => {
+    owner = set_up_table("10")
+    (ann, since) = (add_analyst(owner, "ann", "100"), checkpoint())
+    set_disk_fault(:full)
+    for body in [by_region, by_region, by_smoker] { expect break_down(ann, body).status() == 507 }
+    set_disk_fault(:ok)
+    expect counts_in(break_down(ann, by_region)) == "50 50 0 0" and times_counted(since) == 2
+
+    put_patients(owner, 100, 200)
+    expect counts_in(break_down(ann, by_smoker)) == "200 0" and spent(ann) == "20.000"
+  })
+}
+
+type CellStep = break_down(by_ann: Bool, small: samples.SmallBreakdown) | add_patient
+type CellSteps = List<CellStep> where it.size <= 8
+
+// To this model too, a question is just the possible rows that pass. The noise is large, so a
+// second draw would show.
+test "a breakdown costs one epsilon exactly when one of its cells is new" (steps: CellSteps)
+    with scenarios {
+  with_server(() => {
+    (owner, columns) = (log_in_owner(), samples.small().columns)
+    _ = owner.put("/table", json.encode(Definition { columns, epsilon: 0.001 }))
+    analysts = [add_analyst(owner, "ann", "0.004"), add_analyst(owner, "bo", "0.001")]
+    var answered = Map<List<Bool>, Int>(), left = [4, 1]
+    for number, step in steps {
+      :break_down(by_ann, small) = step else {
+        _ = put_patient(owner, "p{number}", 1)
+        answered.clear()
+        continue
+      }
+
+      who = if by_ann { 0 } else { 1 }
+      reply = break_down(analysts[who], small.json())
+      questions = small.cells().map(cell => samples.Formula.all(cell).truth_table())
+      cost = if questions.all(question => answered.has(question)) { 0 } else { 1 }
+      if reply.status() == 400 {
+        expect small.overlaps() or small.has_alternatives() or small.asked() is none
+      } else if cost > left[who] {
+        expect reply.status() == 402
+      } else {
+        left[who] -= cost
+        expect bill(reply) == "0.00{cost}, leaving 0.00{left[who]}"
+        expect of_cells(reply, "repeated") == questions.map(question => "{answered.has(question)}")
+        for at, question in questions {
+          count = reply.int_at("cells.{at}.count")
+          expect answered.get_or_insert(question, count) == count
+          if at % 10 == 0 {
+            expect ask(analysts[1 - who], reply.text_at("cells.{at}.key")).int_at("count") == count
+          }
+        }
+      }
+
+      expect analysts[who].get("/budget").json_at("remaining") == "0.00{left[who]}"
+    }
+  })
+}
+
 // In one world, the owner adds a patient of 70. In the other they add that one and then forty
 // children, one at a time. So the size and the version differ, as do most counts, but none that
 // leaves out the children.
