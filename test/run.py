@@ -7,11 +7,17 @@ import http.client
 import json
 import os
 import subprocess
+import time
 from concurrent.futures import ThreadPoolExecutor
 
 OWNER = {"name": "olive", "password": "a long password"}
 BATCH = 10_000
 BATCHES = 100
+COLUMNS = [
+    {"type": "integer", "name": "age", "min": 0, "max": 99},
+    {"type": "category", "name": "ward", "values": [f"w{n}" for n in range(20)]},
+    {"type": "integer", "name": "serial", "min": -10**15, "max": 10**15},
+]
 
 
 def start():
@@ -26,7 +32,7 @@ def call(token, method, path, body=None, status=200):
     if token:
         headers["authorization"] = f"Bearer {token}"
     connection = http.client.HTTPConnection("127.0.0.1", int(os.environ["PORT"]), timeout=60)
-    text = None if body is None else json.dumps(body, separators=(",", ":"))
+    text = body if body is None or isinstance(body, str) else json.dumps(body, separators=(",", ":"))
     connection.request(method, path, text, headers)
     response = connection.getresponse()
     reply = json.load(response)
@@ -37,6 +43,10 @@ def call(token, method, path, body=None, status=200):
 
 def ask(key, predicate, status=200):
     return call(key, "POST", "/counts", {"predicate": predicate}, status)
+
+
+def break_down(key, body, status=200):
+    return call(key, "POST", "/breakdowns", body, status)
 
 
 def add_analyst(owner, name, budget):
@@ -60,14 +70,33 @@ def try_widest_table(owner):
     assert len(first["key"]) == 8_000 and abs(first["count"] - len(ids)) < 40
     assert ask(key, first["key"]) == first | {"repeated": True, "charged": 0}
     ask(key, longest + " ", 400)
+    try_longest_keys(owner, longest, len(ids))
     call(owner, "POST", "/rows", {"remove": ids})
 
 
+def try_longest_keys(owner, longest, rows):
+    key = add_analyst(owner, "verbose", 1)
+    overlap = break_down(key, {"by": [{"groups": [longest, longest]}]}, 400)
+    assert overlap["error"] == "overlapping_groups" and overlap["message"].count(longest) == 2
+    too_long = break_down(key, {"predicate": longest, "by": [{"column": "c0"}]}, 400)
+    assert too_long["error"] == "bad_breakdown"
+
+    # Each cell has 500 bytes of keys, so this is at the limits for both cells and bytes.
+    predicate = "n in (" + ", ".join(map(str, [0, 100, 102, *range(1_000, 1_144, 2)])) + ")"
+    by = [{"column": "c0"}, {"groups": ["c1 = '000'", "c1 = '999'"]}]
+    cells = break_down(key, {"predicate": predicate, "by": by})["cells"]
+    assert sum(len(cell["key"] + "".join(cell["groups"])) for cell in cells) == 1_000_000
+    assert len(cells) == 2_000 and abs(cells[-1]["count"] - rows) < 40
+
+
 def load_patients(owner):
-    age = {"type": "integer", "name": "age", "min": 0, "max": 120}
-    call(owner, "PUT", "/table", {"columns": [age], "epsilon": 0.01})
+    call(owner, "PUT", "/table", {"columns": COLUMNS, "epsilon": 0.01})
     for batch in range(BATCHES):
-        call(owner, "POST", "/rows", {"put": {f"p{batch}-{n}": {"age": n % 100} for n in range(BATCH)}})
+        rows = {
+            f"p{batch}-{n}": {"age": n % 100, "ward": f"w{n // 100 % 20}", "serial": batch * BATCH + n}
+            for n in range(BATCH)
+        }
+        call(owner, "POST", "/rows", {"put": rows})
 
 
 def race(keys):
@@ -93,6 +122,35 @@ def ask_many_at_once(owner):
     assert sorted(round(reply["remaining"] * 100) for reply in replies) == list(range(30))
 
 
+def assert_500_rows_each(cells):
+    """At an epsilon of 10, one cell in 11,000 has any noise."""
+    assert len(cells) == 2_000 and sum(abs(cell["count"] - 500) for cell in cells) < 10
+
+
+def try_largest_breakdowns(owner):
+    call(owner, "PUT", "/table", {"columns": COLUMNS, "epsilon": 10})
+    key = add_analyst(owner, "publisher", 30)
+    began = time.monotonic()
+    reply = break_down(key, {"by": [{"column": "age"}, {"column": "ward"}]})
+    assert break_down(key, {"by": [{"column": "serial"}]}, 400)["error"] == "bad_breakdown"
+    assert time.monotonic() - began < 5
+    assert (reply["charged"], reply["remaining"]) == (10, 20)
+    assert_500_rows_each(reply["cells"])
+
+    cuts = list(range(500, BATCH * BATCHES, 500))
+    assert_500_rows_each(break_down(key, {"by": [{"column": "serial", "cuts": cuts}]})["cells"])
+
+    # The largest body has 122 predicates of 8,000 bytes, with each byte escaped.
+    def escaped(predicate):
+        return '"' + "".join(f"\\u{ord(char):04x}" for char in predicate.ljust(8_000)) + '"'
+
+    lists = [[f"age = {n}" for n in range(100)], [f"ward = 'w{n}'" for n in range(20)], ["true"]]
+    by = ",".join('{"groups":[' + ",".join(map(escaped, groups)) + "]}" for groups in lists)
+    reply = break_down(key, f'{{"predicate":{escaped("serial >= 0")},"by":[{by}]}}')
+    assert reply["remaining"] == 0
+    assert_500_rows_each(reply["cells"])
+
+
 server = start()
 try:
     owner = call(None, "POST", "/login", OWNER)["token"]
@@ -108,6 +166,7 @@ try:
     assert {key: ask(penniless, key)["count"] for key in counts} == counts
     assert sum(round(call(key, "GET", "/budget")["spent"] * 100) for key in keys) == 10
     ask_many_at_once(owner)
+    try_largest_breakdowns(owner)
 
     server.terminate()
     assert server.wait(timeout=30) == 0, "the server didn't stop cleanly"
