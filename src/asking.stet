@@ -7,7 +7,7 @@ import server/rules
 import server/saved_state
 import server/slots
 import server/verbs { Verbs }
-import ./breakdowns { AskedBreakdown }
+import ./breakdowns { AskedBreakdown, Breakdown }
 import ./counts
 import ./questions { Predicate }
 import ./replies
@@ -141,20 +141,56 @@ fn answer(caller: SignedIn<Text>, request: Request, asked: Asked) -> Response {
 }
 
 fn ask_breakdown(caller: SignedIn<Text>, request: Request, asked: AskedBreakdown) -> Response {
+  claim answer_breakdown.calls.size <= 1
+  claim before answer_breakdown(who, _, passed) {
+    identical(who, caller) and identical(passed, asked)
+  }
+
+  claim if succeeds {
+    any answer_breakdown(_, _, _) returned reply { identical(reply, result) }
+  }
+
   in_turn(caller, () => answer_breakdown(caller, request, asked))
+}
+
+// True if `breakdown` is what was asked, read with the columns of the request's snapshot.
+spec fn was_read(breakdown: Breakdown, asked: AskedBreakdown, state: State) -> Bool {
+  is_snapshot(state) and any replies.breakdown(read_in, sent) returned read {
+    identical(read_in, state) and identical(sent, asked) and identical(read.value, breakdown)
+  }
 }
 
 // This takes the same steps as `answer`, for the same reasons.
 fn answer_breakdown(caller: SignedIn<Text>, request: Request, asked: AskedBreakdown) -> Response {
+  claim saved_state.Database<State>.state.calls.size <= 1
+  claim before replies.cells_settled(state, analyst, breakdown) {
+    is_name_of(caller, analyst) and was_read(breakdown, asked, state)
+  }
+
+  claim before counts.count_cells(_, state, breakdown) { was_read(breakdown, asked, state) }
+  claim before replies.cells_counted(_, analyst, tally) {
+    is_name_of(caller, analyst)
+      and any counts.count_cells(_, _, _) returned counted { identical(counted, tally) }
+  }
+
+  claim if succeeds {
+    (any replies.cells_settled(_, _, _) returned some(reply) { identical(reply, result) })
+      or any saved_state.Database<State>.write(_, _, _, _) returned reply {
+        identical(reply, result)
+      }
+  }
+
   (analyst, seen) = (name_of(caller), database.state())
   breakdown = request.compute(() => replies.breakdown(seen, asked))
   if replies.cells_settled(seen, analyst, breakdown) is some(response) { return response }
 
   tally = counts.count_cells(request, seen, breakdown)
   author = rules.caller(caller).ignore_idempotency_key()
-  database.write(
-    request,
-    author,
-    (state, _) => replies.cells_counted(edit state.ledger, analyst, tally),
-  )
+  database.write(request, author, (state, _) => {
+    claim if succeeds {
+      any replies.cells_counted(_, _, _) returned reply { identical(reply, result) }
+    }
+
+    replies.cells_counted(edit state.ledger, analyst, tally)
+  })
 }

@@ -3,8 +3,9 @@
 import decimal { Unbounded }
 import error
 import json { Json }
-import ./columns { Columns }
+import ./columns { Column, Columns }
 import ./keys { Condition }
+import ./meaning { could_hold }
 import ./predicates
 import ./questions { Predicate, Question }
 import ./values { Code, Span, Values }
@@ -32,15 +33,69 @@ type Search =
   | listed(separating: List<List<Size>>)
 
 pub type Axis { pub readonly groups: List<Question>, search: Search }
+  claim match @search {
+    :bands(column, cuts) => are_bands(@groups, column, cuts)
+    :listed(separating) => are_separated(@groups, separating)
+  }
+
+// True if `code` is in the band at this position. Each cut is the lowest code of a band, and
+// there's one more band below the first.
+pub spec fn is_in_band(code: Int, cuts: [Code], at: Int) -> Bool {
+  0 <= at <= cuts.size
+    and (at == 0 or cuts[at - 1] <= code)
+    and (at == cuts.size or code < cuts[at])
+}
+
+spec fn are_rising(cuts: [Code]) -> Bool {
+  every j in 0..cuts.size {
+    every i in 0..j { cuts[i] < cuts[j] }
+  }
+}
+
+spec fn are_bands(groups: [Question], column: Size, cuts: [Code]) -> Bool {
+  are_rising(cuts) and every at in 0..groups.size {
+    every row: [Int] {
+      if groups[at].key.selects(row) { column < row.size and is_in_band(row[column], cuts, at) }
+    }
+  }
+}
+
+spec fn are_separated(groups: [Question], separating: [List<Size>]) -> Bool {
+  separating.size == groups.size and every later in 0..groups.size {
+    separating[later].size == later and every earlier in 0..later {
+      groups[later].key.is_separated_by(groups[earlier].key, separating[later][earlier])
+    }
+  }
+}
+
+pub spec fn Axis.suits(self, columns: [Column]) -> Bool {
+  every group in @groups { group.key.allowed.size == columns.size }
+}
+
+pub proof fn no_row_is_in_two_groups(axis: Axis, row: [Int]) {
+  claim every later in 0..axis.groups.size {
+    every earlier in 0..later {
+      not (axis.groups[earlier].key.selects(row) and axis.groups[later].key.selects(row))
+    }
+  }
+}
 
 // The position of the only group that `row` could pass. It may pass none.
 pub fn Axis.candidate(self, row: [Code]) -> Size {
+  claim every at in 0..@groups.size {
+    if @groups[at].key.selects(row) { result == at }
+  }
+
   match @search {
     :bands(column, cuts) => cuts.partition_point(cut => cut <= row[column])
     :listed(separating) => {
       // One value is enough to rule out either the candidate so far or the next group.
       var candidate: Size = 0
       for next in 1..@groups.size {
+        invariant candidate < next and every at in 0..min(next, @groups.size) {
+          if @groups[at].key.selects(row) { candidate == at }
+        }
+
         column = separating[next][candidate]
         if @groups[next].key.allowed[column].has(row[column]) { candidate = next }
       }
@@ -56,6 +111,8 @@ pub fn invalid(take reason: error.Sentence) -> error.Error {
 
 // Fails with 400 if the axis isn't valid for these columns. `number` is what a refusal calls it.
 pub fn Axis.read(asked: AskedAxis, number: Int, columns: Columns) -> Axis {
+  claim if succeeds { result.suits(columns) }
+
   if asked.groups is some(listed) { return of_predicates(listed, number, columns) }
   column = columns.find_where(declared => asked.column is some(name) and declared.name() == name)
     else fail invalid("axis {number} names a column that the table doesn't have")
@@ -82,6 +139,8 @@ fn check_size(groups: Int, number: Int) {
 }
 
 fn read_cuts(written: [json.Number], number: Int, domain: Span) -> List<Code> {
+  claim if succeeds { are_rising(result) }
+
   if written.is_empty() { fail invalid("axis {number} needs at least one cut") }
   check_size(written.size + 1, number)
   var cuts = List<Code>()
@@ -104,8 +163,17 @@ fn bad_cut(number: Int, domain: Span) -> error.Error {
   )
 }
 
-// Each cut is the lowest code of a band, and there's one more band below the first.
 fn of_bands(column: Size, cuts: [Code], columns: Columns) -> Axis {
+  proved require column < columns.size and are_rising(cuts)
+
+  claim result.suits(columns)
+  claim result.groups.size == cuts.size + 1 and every at in 0..result.groups.size {
+    every row: [Int] {
+      result.groups[at].key.selects(row)
+        == (could_hold(columns, row) and is_in_band(row[column], cuts, at))
+    }
+  }
+
   domains = predicates.domains_of(columns)
   groups = List.filled_by(cuts.size + 1, at => {
     low = if at == 0 { domains[column].low } else { cuts[at - 1] }
@@ -118,17 +186,42 @@ fn of_bands(column: Size, cuts: [Code], columns: Columns) -> Axis {
 }
 
 fn of_predicates(listed: [Predicate], number: Int, columns: Columns) -> Axis {
+  claim if succeeds { result.suits(columns) }
+  claim if succeeds {
+    result.groups.size == listed.size and every at in 0..listed.size {
+      Question.read(listed[at], columns) returns group and group == result.groups[at]
+    }
+  }
+
   if not (1 <= listed.size <= max_listed) {
     fail invalid("axis {number} has to have 1 to 100 groups")
   }
 
   groups = listed.map(predicate => Question.read(predicate, columns))
-  separating = List.filled_by(groups.size, later => List.filled_by(later, earlier => {
+  separating = List.filled_by(groups.size, later => separate_from_earlier(groups, later, number))
+  Axis { groups, search: :listed(separating) }
+}
+
+// For each group before `later`, a column that separates the two. Fails if one overlaps it.
+fn separate_from_earlier(groups: [Question], later: Size, number: Int) -> List<Size> {
+  require later < groups.size
+
+  claim if succeeds {
+    result.size == later and every earlier in 0..later {
+      groups[later].key.is_separated_by(groups[earlier].key, result[earlier])
+    }
+  }
+
+  claim fails == any earlier in 0..later {
+    any row: [Int] {
+      groups[later].key.selects(row) and groups[earlier].key.selects(row)
+    }
+  }
+
+  List.filled_by(later, earlier => {
     groups[later].key.separating_column(groups[earlier].key)
       else fail overlap(groups, earlier, later, number)
-  }))
-
-  Axis { groups, search: :listed(separating) }
+  })
 }
 
 // An error's reason is logged, so the keys go beside it, for `overlap_message`.

@@ -4,6 +4,7 @@ import json { Json }
 import ./axes { AskedAxis, Axis, invalid, max_cells }
 import ./columns { Columns }
 import ./keys { Key }
+import ./meaning { could_hold }
 import ./predicates
 import ./questions { Predicate, Question }
 import ./values { Code }
@@ -22,15 +23,79 @@ pub type Breakdown {
   pub readonly cells: List<Cell>,
   positions: Map<List<Size>, Size>,  // of the cells, by their picks
 }
+  claim are_disjoint(@cells) and have_own_texts(@cells)
+  claim every at in 0..@cells.size {
+    @positions.get(@cells[at].picks) == at and every row: [Int] {
+      if @cells[at].question.key.selects(row) { is_in_groups(row, @axes, @cells[at].picks) }
+    }
+  }
+
+// True if no row passes two of the cells.
+spec fn are_disjoint(cells: [Cell]) -> Bool {
+  every j in 0..cells.size {
+    every i in 0..j {
+      every row: [Int] {
+        not (cells[i].question.key.selects(row) and cells[j].question.key.selects(row))
+      }
+    }
+  }
+}
+
+spec fn have_own_texts(cells: [Cell]) -> Bool {
+  every j in 0..cells.size {
+    every i in 0..j { cells[i].question.text != cells[j].question.text }
+  }
+}
+
+spec fn have_own_picks(cells: [Cell]) -> Bool {
+  every j in 0..cells.size {
+    every i in 0..j { cells[i].picks != cells[j].picks }
+  }
+}
+
+spec fn are_picks(picks: [Size], by: [Axis]) -> Bool {
+  picks.size == by.size and every at in 0..by.size { picks[at] < by[at].groups.size }
+}
+
+// True if `row` passes the group that's picked from each axis.
+spec fn is_in_groups(row: [Int], by: [Axis], picks: [Size]) -> Bool {
+  are_picks(picks, by) and every at in 0..by.size { by[at].groups[picks[at]].key.selects(row) }
+}
+
+// True if the cells are just the questions "the predicate and these groups" that a possible row
+// could pass.
+spec fn are_cells_of(cells: [Cell], predicate: Key, by: [Axis], columns: Columns) -> Bool {
+  (every cell in cells { is_cell_of(cell, predicate, by, columns) }) and every picks: List<Size> {
+    every row: [Int] {
+      if could_hold(columns, row) and predicate.selects(row) and is_in_groups(row, by, picks) {
+        any cell in cells { cell.picks == picks }
+      }
+    }
+  }
+}
+
+spec fn is_cell_of(cell: Cell, predicate: Key, by: [Axis], columns: Columns) -> Bool {
+  (any row: [Int] { cell.question.key.selects(row) }) and every row: [Int] {
+    cell.question.key.selects(row)
+      == (could_hold(columns, row) and predicate.selects(row) and is_in_groups(row, by, cell.picks))
+  }
+}
 
 // The position of the cell that `row` passes, if there is one.
 pub fn Breakdown.cell_of(self, row: [Code]) -> Size? {
+  claim every at in 0..@cells.size { (result == at) == @cells[at].question.key.selects(row) }
+
   at = try @positions.get(@axes.map(axis => axis.candidate(row)))
   if @cells[at].question.key.matches(row) { at } else { none }
 }
 
 // Fails with 400 if the breakdown isn't valid for these columns.
 pub fn Breakdown.read(asked: AskedBreakdown, columns: Columns) -> Breakdown {
+  claim if succeeds {
+    Question.read(asked.predicate, columns) returns read
+      and are_cells_of(result.cells, read.key, result.axes, columns)
+  }
+
   if not (1 <= asked.by.size <= max_axes) { fail invalid("a breakdown has to have 1 to 3 axes") }
   predicate = Question.read(asked.predicate, columns)
   by = List.filled_by(asked.by.size, at => Axis.read(asked.by[at], at + 1, columns))
@@ -42,14 +107,46 @@ pub fn Breakdown.read(asked: AskedBreakdown, columns: Columns) -> Breakdown {
 
   cells = cells_of(predicate.key, by, columns)
   var positions = Map<List<Size>, Size>()
-  for at, cell in cells { positions[cell.picks] = at }
+  for at, cell in cells {
+    invariant every done in 0..at { positions.get(cells[done].picks) == done }
+
+    positions[cell.picks] = at
+  }
+
   Breakdown { axes: by, cells, positions }
 }
 
 // The keys are measured as they're made, since all of them together could fill a request's memory.
 fn cells_of(predicate: Key, by: [Axis], columns: Columns) -> List<Cell> {
+  proved require predicate.allowed.size == columns.size and every axis in by { axis.suits(columns) }
+
+  claim if succeeds { are_cells_of(result, predicate, by, columns) }
+  claim if succeeds {
+    are_disjoint(result) and have_own_texts(result) and have_own_picks(result)
+  }
+
   var cells = List<Cell>(), key_bytes = 0
-  for picks in combinations(by) {
+  every_pick = combinations(by).keys()
+  for done, picks in every_pick {
+    invariant every cell in cells {
+      is_cell_of(cell, predicate, by, columns) and every_pick[..done].has(cell.picks)
+    }
+
+    invariant every cell in cells {
+      predicates.read_key(cell.question.text, columns) returns read_back
+        and read_back == cell.question.key
+    }
+
+    invariant every earlier in every_pick[..done] {
+      every row: [Int] {
+        if could_hold(columns, row) and predicate.selects(row) and is_in_groups(row, by, earlier) {
+          any cell in cells { cell.picks == earlier }
+        }
+      }
+    }
+
+    invariant are_disjoint(cells) and have_own_texts(cells) and have_own_picks(cells)
+
     key = cell_key(predicate, by, picks, columns)
     if key.is_impossible() { continue }
     question =
@@ -59,6 +156,14 @@ fn cells_of(predicate: Key, by: [Axis], columns: Columns) -> List<Cell> {
       fail invalid("the reply would have over 1,000,000 bytes of keys")
     }
 
+    prove every cell in cells {
+      every row: [Int] {
+        not (cell.question.key.selects(row) and question.key.selects(row))
+      }
+    } by {
+      picks_follow_from_row(by, cell.picks, picks)
+    }
+
     cells.push(Cell { picks, question })
   }
 
@@ -66,19 +171,89 @@ fn cells_of(predicate: Key, by: [Axis], columns: Columns) -> List<Cell> {
 }
 
 // Each way to pick one group from each axis, with the last axis changing fastest.
-fn combinations(by: [Axis]) -> List<List<Size>> {
-  last = by.last() else return [[]]
-  combinations(by[..by.size - 1])
-    .flat_map(earlier => List.filled_by(last.groups.size, pick => earlier + [pick]))
+fn combinations(by: [Axis]) -> Set<List<Size>> {
+  claim every picks: List<Size> { result.has(picks) == are_picks(picks, by) }
+
+  var so_far = Set<List<Size>>.of([[]])
+  for at, axis in by {
+    invariant every picks: List<Size> { so_far.has(picks) == are_picks(picks, by[..at]) }
+
+    so_far = with_next_pick(so_far, axis.groups.size)
+  }
+
+  so_far
+}
+
+fn with_next_pick(shorter: Set<List<Size>>, groups: Size) -> Set<List<Size>> {
+  claim every picks: List<Size> {
+    result.has(picks)
+      == (picks.last() is some(last) and last < groups and shorter.has(picks[..picks.size - 1]))
+  }
+
+  var longer = Set<List<Size>>()
+  for earlier in shorter {
+    invariant every picks: List<Size> {
+      longer.has(picks)
+        == (picks.last() is some(last)
+          and last < groups
+          and shorter.has(picks[..picks.size - 1])
+          and not _rest.has(picks[..picks.size - 1]))
+    }
+
+    spec was = longer
+    for pick in 0..groups {
+      invariant every picks: List<Size> {
+        longer.has(picks)
+          == (was.has(picks)
+            or (picks.last() is some(last) and last < pick and picks[..picks.size - 1] == earlier))
+      }
+
+      longer.add(copy earlier + [pick])
+    }
+  }
+
+  longer
 }
 
 fn cell_key(predicate: Key, by: [Axis], picks: [Size], columns: Columns) -> Key {
+  proved require predicate.allowed.size == columns.size and every axis in by { axis.suits(columns) }
+  proved require are_picks(picks, by)
+
+  claim every row: [Int] {
+    result.selects(row)
+      == (could_hold(columns, row) and predicate.selects(row) and is_in_groups(row, by, picks))
+  }
+
   var conditions = predicate.conditions()
-  for at, axis in by { conditions.append(axis.groups[picks[at]].key.conditions()) }
+  for at, axis in by {
+    invariant every row: [Int] {
+      if row.size == columns.size {
+        keys.passes(row, conditions)
+          == (predicate.selects(row)
+            and every done in 0..at { by[done].groups[picks[done]].key.selects(row) })
+      }
+    }
+
+    conditions.append(axis.groups[picks[at]].key.conditions())
+  }
+
   keys.canonicalize(conditions, predicates.domains_of(columns))
 }
 
 // Each picked group's own key, in the order of the axes.
 pub fn group_texts(by: [Axis], picks: [Size]) -> List<Predicate> {
   List.filled_by(by.size, at => by[at].groups[picks[at]].text)
+}
+
+// A row is in at most one group of each axis.
+proof fn picks_follow_from_row(by: [Axis], a: List<Size>, b: List<Size>) {
+  claim every row: [Int] {
+    if is_in_groups(row, by, a) and is_in_groups(row, by, b) { a == b }
+  } by {
+    prove every at in 0..by.size {
+      if is_in_groups(row, by, a) and is_in_groups(row, by, b) { a[at] == b[at] }
+    } by {
+      axes.no_row_is_in_two_groups(by[at], row)
+    }
+  }
 }

@@ -77,11 +77,37 @@ pub type Tally {
   pub readonly epsilon: Cost,
   pub readonly cells: List<Exact>,
 }
+  claim @cells.size == @breakdown.cells.size and every at in 0..@cells.size {
+    @cells[at].key == @breakdown.cells[at].question.text
+      and @cells[at].version == @version
+      and @cells[at].epsilon == @epsilon
+  }
 
 data CellsCacheKey is Json { version: Int, keys: List<Text> }
 
 // Like `count`, for a whole breakdown, which is one entry in the cache.
 pub fn count_cells(request: Request, state: Frozen<State>, breakdown: Frozen<Breakdown>) -> Tally {
+  claim if succeeds {
+    identical(result.breakdown, breakdown)
+      and result.version == state.dataset.current_version()
+      and state.dataset.definition?.epsilon == result.epsilon
+  }
+
+  claim if fails {
+    state.dataset.definition is none or cached.any_answer failed _
+  }
+
+  // The numbers are what the cache has for this version and these keys.
+  claim if succeeds {
+    any cached.any_answer<CellsCacheKey, List<Size>>(_, _, cached_as, _) returned numbers {
+      cached_as.version == result.version.number()
+        and cached_as.keys.size == result.cells.size
+        and every at in 0..result.cells.size {
+          cached_as.keys[at] == result.cells[at].key and numbers.get(at) == result.cells[at].count
+        }
+    }
+  }
+
   (version, epsilon) = (state.dataset.current_version(), state.dataset.defined().epsilon)
   keys = breakdown.cells.map(cell => Text(cell.question.text))
   rows = cached.any_answer(
@@ -89,8 +115,20 @@ pub fn count_cells(request: Request, state: Frozen<State>, breakdown: Frozen<Bre
     forever,
     CellsCacheKey { version: version.number(), keys },
     () => {
+      claim if succeeds {
+        result.size == breakdown.cells.size and every at in 0..result.size {
+          result[at] == state.dataset.selected(breakdown.cells[at].question.key)
+        }
+      }
+
+      claim if fails { saved_state.read failed _ }
+
       logging.info("count rows", [("version", "{version.number()}")])
-      saved_state.read(request, state, seen => seen.dataset.count_cells(breakdown))
+      saved_state.read(request, state, seen => {
+        claim never fails
+
+        seen.dataset.count_cells(breakdown)
+      })
     },
   )
 

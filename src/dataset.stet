@@ -69,8 +69,25 @@ pub fn Dataset.count(self, key: Key) -> Size {
 
 // The count for each cell. It reads every row, but just once.
 pub fn Dataset.count_cells(self, breakdown: Breakdown) -> List<Size> {
+  claim result.size == breakdown.cells.size
+  claim every at in 0..result.size { result[at] == @selected(breakdown.cells[at].question.key) }
+
+  spec cell_keys = breakdown.cells.map(cell => cell.question.key)
   var counts = List<Size>.filled(breakdown.cells.size, 0)
+  spec var left = @rows.contents()
   for row in @rows.all() {
+    invariant every id: Text { left.get(id) == _rest.rows_left().get(id) }
+    invariant counts.size == cell_keys.size and every at in 0..counts.size {
+      counts[at] + selected_in(left, cell_keys[at]) == @selected(cell_keys[at])
+    }
+
+    prove left.get(row.key()) == some(row.value())
+    prove every key in cell_keys {
+      selected_in(left.without(row.key()), key)
+        == selected_in(left, key) - (if key.selects(row.value().codes) { 1 } else { 0 })
+    }
+
+    spec left = left.without(row.key())
     if breakdown.cell_of(row.value().codes) is some(at) { counts[at] += 1 }
   }
 

@@ -83,6 +83,10 @@ pub fn Key.conditions(self) -> List<Condition> {
     result[at].column == at and result[at].allowed == @allowed[at]
   }
 
+  claim every row: [Int] {
+    if row.size == @allowed.size { passes(row, result) == @selects(row) }
+  }
+
   List.filled_by(@allowed.size, column => Condition { column, allowed: @allowed[column] })
 }
 
@@ -99,16 +103,38 @@ pub fn Key.matches(self, row: [Code]) -> Bool {
 }
 
 // True if no possible row passes.
-pub fn Key.is_impossible(self) -> Bool { @allowed.any(set => set.spans.is_empty()) }
+pub fn Key.is_impossible(self) -> Bool {
+  claim result == not any row: [Int] { @selects(row) }
+
+  prove @allowed.any(set => set.spans.is_empty()) or @selects(@allowed.map(set => lowest(set)))
+  @allowed.any(set => set.spans.is_empty())
+}
+
+// True if the two keys allow no value in common in `column`.
+pub spec fn Key.is_separated_by(self, other: Key, column: Int) -> Bool {
+  0 <= column < @allowed.size and column < other.allowed.size and every code: Int {
+    not (covers(@allowed[column].spans, code) and covers(other.allowed[column].spans, code))
+  }
+}
 
 // A column in which the two keys allow no value in common, or none if some row passes both.
 pub fn Key.separating_column(self, other: Key) -> Size? {
   require other.allowed.size == @allowed.size
 
+  claim if result is some(column) { @is_separated_by(other, column) }
+  claim (result is none) == any row: [Int] { @selects(row) and other.selects(row) }
+
+  spec var shared: [Int] = []
   for column, set in @allowed {
+    invariant shared.size == column and every at in 0..column {
+      covers(@allowed[at].spans, shared[at]) and covers(other.allowed[at].spans, shared[at])
+    }
+
     if not set.meets(other.allowed[column]) { return column }
+    spec shared = shared + [values.common_code(set, other.allowed[column])]
   }
 
+  prove @selects(shared) and other.selects(shared)
   none
 }
 

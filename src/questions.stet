@@ -22,6 +22,8 @@ pub fn Question.read(predicate: Predicate, columns: Columns) -> Question {
     }
   }
 
+  claim if succeeds { result.key.allowed.size == columns.size }
+
   Question.of(predicates.read_key(predicate, columns), columns) else fail error.bad_request(
     "the predicate's key would have over 8,000 bytes",
     code: "bad_predicate",
@@ -30,6 +32,12 @@ pub fn Question.read(predicate: Predicate, columns: Columns) -> Question {
 
 // Returns none if the key's text would be too long.
 pub fn Question.of(take key: Key, columns: Columns) -> Question? {
+  claim if result is some(question) {
+    question.key == old key
+      and predicates.read_key(question.text, columns) returns read_back
+      and read_back == question.key
+  }
+
   text = try Predicate.of(key_text(key, columns))
 
   // Otherwise two keys could have one text, and so share an answer.

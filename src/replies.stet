@@ -4,11 +4,13 @@ import error
 import json { Json }
 import server/http { Response }
 import ./analysts
-import ./breakdowns { AskedBreakdown, Breakdown, group_texts }
+import ./axes { Axis }
+import ./breakdowns { AskedBreakdown, Breakdown, Cell, group_texts }
 import ./columns { Definition }
 import ./counts { Exact, Tally }
+import ./dataset { Version }
 import ./epsilon { Amount, Cost }
-import ./ledger { Answer, Budget, Ledger, Outcome, can_pay }
+import ./ledger { Answer, Budget, Ledger, Outcome, can_pay, has_new, spent_by }
 import ./noise
 import ./questions { Predicate, Question }
 import ./state { State }
@@ -140,33 +142,113 @@ fn respond(key: Str, outcome: Outcome, budget: Budget) -> Response {
 }
 
 pub fn breakdown(state: State, asked: AskedBreakdown) -> Frozen<Breakdown> {
+  claim if succeeds {
+    state.dataset.definition is some(definition)
+      and identical(result.value, Breakdown.read(asked, definition.columns))
+  }
+
   Frozen.of(Breakdown.read(asked, state.dataset.defined().columns))
 }
 
 // The reply to a breakdown that needs no count. Returns none for one with a new cell that `analyst`
 // can afford.
 pub fn cells_settled(state: State, analyst: Str, asked: Breakdown) -> Response? {
-  (version, cost) = (state.dataset.current_version(), state.dataset.defined().epsilon)
-  var outcomes = List<Outcome>()
-  for cell in asked.cells {
-    outcomes.push(try state.ledger.settled(analyst, version, cell.question.text, cost))
+  spec current = state.dataset.current_version()
+  spec is_stored = every cell in asked.cells {
+    state.ledger.stored(current, cell.question.text) is not none
   }
 
-  respond_with_cells(asked, outcomes, state.ledger.budget_of(analyst))
+  claim if state.dataset.definition is some(definition) {
+    if is_stored {
+      succeeds
+        and result is some(response)
+        and shows_cells(response, asked, current, state.ledger, state.ledger, analyst)
+    } else if can_pay(state.ledger, analyst, definition.epsilon) {
+      succeeds and result is none
+    } else {
+      fails
+    }
+  }
+
+  (version, cost) = (state.dataset.current_version(), state.dataset.defined().epsilon)
+  outcomes = try state.ledger.cells_settled(analyst, version, asked, cost)
+  http.json_of(200, describe_cells(asked, outcomes, state.ledger.budget_of(analyst)))
 }
 
 // The reply to a breakdown that has been counted.
 pub fn cells_counted(edit ledger: Ledger, analyst: Str, tally: Tally) -> Response {
+  // Neither the choice to refuse nor the refusal depends on the counts.
+  claim fails
+    == (has_new(old ledger, tally.cells) and not can_pay(old ledger, analyst, tally.epsilon))
+  claim if fails refusal {
+    identical(refusal, over_budget()) and noise.draw never called
+  }
+
+  claim if succeeds {
+    shows_cells(result, tally.breakdown, tally.version, old ledger, ledger, analyst)
+  }
+
   outcomes = ledger.answer_cells(analyst, tally)
-  respond_with_cells(tally.breakdown, outcomes, ledger.budget_of(analyst))
+  http.json_of(200, describe_cells(tally.breakdown, outcomes, ledger.budget_of(analyst)))
 }
 
 data CellResponse { groups: List<Predicate>, key: Text, count: Int, epsilon: Cost, repeated: Bool }
 data BreakdownResponse is Json { cells: List<CellResponse>, charged: Amount, remaining: Amount }
 
-fn respond_with_cells(asked: Breakdown, outcomes: [Outcome], budget: Budget) -> Response {
+// True if `response` is just the cells' stored answers, with what the analyst has spent since
+// `before` and what they have left.
+spec fn shows_cells(
+  response: Response,
+  asked: Breakdown,
+  version: Version,
+  before: Ledger,
+  after: Ledger,
+  analyst: Str,
+) -> Bool {
+  any describe_cells(_, _, _) returned body {
+    identical(response, http.json_of(200, body))
+      and body.charged.units == spent_by(after, analyst) - spent_by(before, analyst)
+      and body.remaining == after.budget_of(analyst).remaining()
+      and body.cells.size == asked.cells.size
+      and every at in 0..asked.cells.size {
+        after.stored(version, asked.cells[at].question.text) is some(answer)
+          and shows_cell(body.cells[at], asked.axes, asked.cells[at], answer)
+          and body.cells[at].repeated
+            == (before.stored(version, asked.cells[at].question.text) is not none)
+      }
+  }
+}
+
+spec fn shows_cell(shown: CellResponse, by: [Axis], cell: Cell, answer: Answer) -> Bool {
+  shown.key == cell.question.text
+    and shown.count == answer.count
+    and shown.epsilon == answer.epsilon
+    and shown.groups.size == by.size
+    and every at in 0..by.size {
+      cell.picks.get(at) is some(pick) and by[at].groups.get(pick)?.text == shown.groups[at]
+    }
+}
+
+fn describe_cells(asked: Breakdown, outcomes: [Outcome], budget: Budget) -> BreakdownResponse {
+  require outcomes.size == asked.cells.size
+
+  claim fails == outcomes.has(:refused)
+  claim if fails refusal { identical(refusal, over_budget()) }
+  claim if succeeds {
+    result.remaining == budget.remaining()
+      and is_charge(result.charged, outcomes)
+      and result.cells.size == outcomes.size
+      and every at in 0..outcomes.size {
+        shows_outcome(result.cells[at], asked.axes, asked.cells[at], outcomes[at])
+      }
+  }
+
   var cells = List<CellResponse>(), charged: Amount = 0
   for at, cell in asked.cells {
+    invariant is_charge(charged, outcomes[..at]) and cells.size == at and every done in 0..at {
+      shows_outcome(cells[done], asked.axes, asked.cells[done], outcomes[done])
+    }
+
     (answer, repeated) = granted(outcomes[at])
     if not repeated { charged = answer.epsilon }
     cells.push(CellResponse {
@@ -178,5 +260,19 @@ fn respond_with_cells(asked: Breakdown, outcomes: [Outcome], budget: Budget) -> 
     })
   }
 
-  http.json_of(200, BreakdownResponse { cells, charged, remaining: budget.remaining() })
+  BreakdownResponse { cells, charged, remaining: budget.remaining() }
+}
+
+spec fn shows_outcome(shown: CellResponse, by: [Axis], cell: Cell, outcome: Outcome) -> Bool {
+  outcome is (:fresh(answer) | :repeated(answer))
+    and shows_cell(shown, by, cell, answer)
+    and shown.repeated == (outcome is :repeated(_))
+}
+
+spec fn is_charge(charged: Amount, outcomes: [Outcome]) -> Bool {
+  if any outcome in outcomes { outcome is :fresh(_) } {
+    any outcome in outcomes { outcome is :fresh(answer) and answer.epsilon == charged }
+  } else {
+    charged == 0
+  }
 }

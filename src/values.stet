@@ -59,7 +59,25 @@ pub fn Values.has(self, code: Code) -> Bool {
 
 // True if some code is in both sets.
 pub fn Values.meets(self, other: Values) -> Bool {
+  claim result == any code: Int { covers(@spans, code) and covers(other.spans, code) }
+
   @spans.any(span => other.has(span.low)) or other.spans.any(span => @has(span.low))
+}
+
+// A code that's in both sets, if there is one.
+pub spec fn common_code(a: Values, b: Values) -> Int {
+  claim every code: Int {
+    if covers(a.spans, code) and covers(b.spans, code) {
+      covers(a.spans, result) and covers(b.spans, result)
+    }
+  }
+
+  if a.spans.find_where(span => covers(b.spans, span.low)) is some(at) { return a.spans[at].low }
+  if b.spans.find_where(span => covers(a.spans, span.low)) is some(at) {
+    b.spans[at].low
+  } else {
+    0
+  }
 }
 
 // The codes of `domain` that aren't in this set.
