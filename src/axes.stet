@@ -92,6 +92,7 @@ pub fn Axis.candidate(self, row: [Code]) -> Size {
       // One value is enough to rule out either the candidate so far or the next group.
       var candidate: Size = 0
       for next in 1..@groups.size {
+        // Once the row's own group is the candidate, no later one replaces it.
         invariant candidate < next and every at in 0..min(next, @groups.size) {
           if @groups[at].key.selects(row) { candidate == at }
         }

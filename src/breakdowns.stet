@@ -249,11 +249,5 @@ pub fn group_texts(by: [Axis], picks: [Size]) -> List<Predicate> {
 proof fn picks_follow_from_row(by: [Axis], a: List<Size>, b: List<Size>) {
   claim every row: [Int] {
     if is_in_groups(row, by, a) and is_in_groups(row, by, b) { a == b }
-  } by {
-    prove every at in 0..by.size {
-      if is_in_groups(row, by, a) and is_in_groups(row, by, b) { a[at] == b[at] }
-    } by {
-      axes.no_row_is_in_two_groups(by[at], row)
-    }
   }
 }

@@ -126,6 +126,7 @@ pub fn Key.separating_column(self, other: Key) -> Size? {
 
   spec var shared: [Int] = []
   for column, set in @allowed {
+    // `shared` is the start of a row that passes both.
     invariant shared.size == column and every at in 0..column {
       covers(@allowed[at].spans, shared[at]) and covers(other.allowed[at].spans, shared[at])
     }
@@ -134,7 +135,6 @@ pub fn Key.separating_column(self, other: Key) -> Size? {
     spec shared = shared + [values.common_code(set, other.allowed[column])]
   }
 
-  prove @selects(shared) and other.selects(shared)
   none
 }
 

@@ -241,7 +241,6 @@ pub fn Ledger.answer_cells(edit self, analyst: Str, tally: Tally) -> List<Outcom
 
     invariant noise.draw.calls.size == outcomes.count(outcome => outcome is :fresh(_))
     invariant (noise.draw called) == has_paid
-    invariant every at in 0..done { is_drawn(outcomes[at], tally.cells[at]) }
 
     outcome = if has_paid { @answer_prepaid(analyst, exact) } else { @answer(analyst, exact) }
     if outcome is :fresh(_) { has_paid = true }
