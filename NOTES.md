@@ -64,7 +64,7 @@ None.
 - Each new cell gets its own noise, at today's epsilon. The new cells and their one charge are saved
   together or not at all. An analyst who can't pay gets 402, and not even the stored cells.
 - Groups of one axis get `overlapping_groups` if a possible row passes two, whatever the predicate. The
-  message has the positions and keys of the first such pair. The log has only their positions.
+  message has the positions and keys of the first such pair. The keys stay out of the log.
 - A breakdown may have 1 to 3 axes, 1 to 100 groups in a list, 2,000 cells before any are left out, 8,000
   bytes in a cell's key, and 1,000,000 bytes of keys in its reply, counting those in `groups`. Past those, or
   for an unknown column or bad cuts, it gets `bad_breakdown`. Keys are measured before JSON's escapes.

@@ -3,7 +3,8 @@
 An HTTP service that answers counting questions about a sensitive table with noise, and draws down
 the analyst's privacy budget for each new one. It reduces every predicate to a canonical key, stores
 the noisy answer under that key, and gives it for free to anyone who asks again in any words. So the
-noise can't be averaged away.
+noise can't be averaged away. A whole breakdown, such as patients by region and age band, costs as much as
+one question.
 
 ## Running it
 
@@ -35,6 +36,7 @@ Ann pays for her first question, and not for its rephrasing. The count that you 
 | Route | For | What it does |
 |-|-|-|
 | `POST /counts` | analyst | Answers a `predicate`. A new question that the budget can't cover gets 402 |
+| `POST /breakdowns` | analyst | Answers each cell of a breakdown `by` one to three axes, for one charge |
 | `GET /budget` | analyst | Their `budget`, and what's `spent` and `remaining` |
 | `GET /table` | both | The columns, and the `epsilon` that a new question costs |
 | `PUT /table` | owner | Sets those. The columns can change only while there are no rows |
@@ -51,6 +53,45 @@ also by `contains`, `starts_with` and `like`. Conditions combine by `and`, `not`
 whose alternatives may differ in only one column. `true` counts every row. The noise is discrete
 Laplace with a scale of 1/epsilon, so a count can be negative.
 
+### Breakdowns
+Nobody is in two cells of a breakdown, so one epsilon pays for all of its new cells. Here the second cell is
+the question that Ann has already asked.
+
+    api $ANN POST /breakdowns '{"by": [{"column": "region"}, {"column": "age", "cuts": [61]}]}'
+    # {"cells":[
+    #   {"groups":["region = \"north\"","age <= 60"],"key":"age <= 60 and region = \"north\"","count":-4,"epsilon":0.100,"repeated":false},
+    #   {"groups":["region = \"north\"","age >= 61"],"key":"age >= 61 and region = \"north\"","count":7,"epsilon":0.100,"repeated":true},
+    #   {"groups":["region = \"south\"","age <= 60"],"key":"age <= 60 and region = \"south\"","count":12,"epsilon":0.100,"repeated":false},
+    #   {"groups":["region = \"south\"","age >= 61"],"key":"age >= 61 and region = \"south\"","count":0,"epsilon":0.100,"repeated":false}
+    #  ],"charged":0.100,"remaining":0.800}
+
+| An axis | Its groups |
+|-|-|
+| `{"column": "region"}` | Each declared value, in order. Integers ascend, and false precedes true |
+| `{"column": "age", "cuts": [18, 65]}` | An integer column's bands: up to 17, 18 to 64, and 65 up |
+| `{"groups": ["smoker", "not smoker and age > 60"]}` | 1 to 100 predicates, no two of which a possible row passes |
+
+A cell takes one group from each axis, the last changing fastest, and an optional `predicate` narrows every
+cell. Cells that no possible row could pass are left out. A cell is an ordinary question, so it's free to ask
+alone afterwards, and a breakdown with no new cell is free too. There may be 2,000 cells, and NOTES.md has the
+other limits.
+
+### What the owner should know
+- **Epsilon covers adding or removing one row.** Changing a row can move it from one cell to another, so it
+  can count twice in a breakdown.
+- **The table's privacy loss is the sum of all analysts' spending,** since they share their answers. Choose
+  the budgets by their total.
+- **Timing leaks.** A new question or breakdown takes longer when more rows match. On 2,000 rows of 100
+  columns, one timing gave a count to about 500 rows, where the noise at an epsilon of 0.001 is about 1,400.
+  Each timing has to be paid for, unless answers can't be saved, as when the disk or memory is full.
+- **Changing rows one at a time leaks.** A change makes old questions new, so an analyst who asks again after
+  each one counts the changes exactly. Change rows in batches.
+- **Restoring a backup leaks.** It forgets later answers and charges, so those questions draw fresh noise, which
+  can be averaged with the old, and their cost is given back.
+- **Budgets are what limits memory.** Answers stay in memory for good. One charge can store 2,000 answers and
+  1 MB of keys, which takes about 1.5 MB. So at an epsilon of 0.001, a budget of 1 can fill 1.5 GB. Once
+  memory is full, everyone's new questions get 507.
+
 ### Changing the owner
 There's one owner, who is whoever `OWNER_NAME` last named. To hand the table over, or if the password is lost
 or stolen, restart with a new name and `OWNER_PASSWORD`. That ends the old owner's sessions and logins.
@@ -61,7 +102,8 @@ brings them back with the password that they had, since `OWNER_PASSWORD` is only
 A count is only sent once it's on disk. If the disk is full, or the server dies first, the draw is thrown
 away: nobody has seen it, nobody pays for it, and the next request draws again. So a key may have several
 draws at one version, but only one is ever saved or sent. After an error that leaves the outcome unknown,
-ask again. Either the answer was saved with its charge and is now a repeat, or neither was saved.
+ask again. Either the answer was saved with its charge and is now a repeat, or neither was saved. The same
+goes for all the new cells of a breakdown together.
 
 ## What's proved
 **Keys**
@@ -81,31 +123,46 @@ ask again. Either the answer was saved with its charge and is now a repeat, or n
   and version. That the cache gives the same number back is only tested.
 
 **Noise and budgets**
-- A new answer is that number plus exactly one draw of noise, at the epsilon that's charged. A repeat gets
+- A new answer to a single question is that number plus exactly one draw of noise, at the epsilon that's charged. A repeat gets
   the stored answer, and draws and costs nothing. The ledger answers a new question exactly when the
   analyst's budget covers it, and otherwise draws and costs nothing.
 - Noise is only drawn inside a change to the store. No route replaces or removes a stored answer, and on
-  every route, what an analyst has spent moves by exactly the cost of the answers that they added.
+  every route, an analyst pays exactly one epsilon for a change that adds any answers in their name, and
+  nothing for any other.
 - `POST /counts` reads and counts the question in one snapshot of the table. It gives the ledger that
   count, that snapshot's version and the name that the caller's key belongs to. The reply's count is the
   stored one.
 
+**Breakdowns**
+- No possible row is in two cells of a breakdown, and only the cells of one breakdown can share a charge.
+- A cell's key selects just the possible rows that pass the predicate and the cell's groups, and a cell is left
+  out exactly when there are none. That the axes have the groups that were asked for is only tested, as are
+  the order of the cells and which breakdowns are refused.
+- The one pass over the rows gives each cell the number of rows that its key selects. As above, that the
+  cache gives the same numbers back is only tested.
+- A stored cell keeps its answer. There's one draw of noise for each new cell, and each is stored as its
+  number plus one of those draws, at the epsilon that's charged. That no two use the same draw is only tested.
+- One epsilon is charged if any noise is drawn, and otherwise nothing changes. The ledger refuses a breakdown
+  exactly when it has a new cell that the budget can't cover.
+- `POST /breakdowns` reads and counts every cell in one snapshot. Its reply has the stored answers, what the
+  caller was really charged, and what they have left.
+
 **What an analyst can learn**
 - Take two tables with any rows and any version numbers. If their definitions, their current noisy
   answers and the analyst's budget are the same, so is every reply or refusal that needs no new count.
-- Once a question is counted, whether it's refused doesn't depend on the count. Its reply has just the
-  key, the stored answer and the analyst's budget in it.
+- Once a question or a breakdown is counted, whether it's refused doesn't depend on the counts. Its reply has
+  just the keys, the stored answers and the analyst's budget in it.
 - The compiler keeps the rows private to src/dataset.stet, and an exact count to src/counts.stet. Only
   `POST /rows` may ask for the number of rows, and only it, the cache and the ledger for the version's number.
-- That covers the three routes in src/asking.stet. It doesn't cover panics, or the headers and refusals that
+- That covers the four routes in src/asking.stet. It doesn't cover panics, or the headers and refusals that
   the server library adds, such as a 507 when the disk or memory is full. Nor does it cover timing, or the
-  429 for a question that has waited too long. A new question's time does depend on the rows (see NOTES.md).
+  429 for a question that has waited too long. A new question's time does depend on the rows (see above).
 
 These proofs rely on the server library's store, and its check of who is calling, working as they say.
 They're about calls that return, and don't rule out a panic.
 
 ## What's checked as it runs
-- A key's text reads back as the same key, for every question. That's why predicates that differ on a
+- A key's text reads back as the same key, for every question, group and cell. That's why predicates that differ on a
   possible row never share an answer.
 - No budget's spending is over its limit. The rules that are proved for every route are also checked on
   every change.
@@ -116,8 +173,10 @@ They're about calls that return, and don't rule out a panic.
 - Which batches and definitions are accepted, the cache of exact counts, and the noise's distribution.
 - That the whole server sends an analyst the same bytes, headers and refusals included, for two tables
   that differ in size and version but not in the noisy counts that were asked for.
-- That an answer is saved with its charge before anyone is sent it, under simultaneous requests, crashes,
-  power loss and a full disk.
-- That an analyst who sends many questions at once has the rows counted only for those that they can pay for.
+- That an answer, or all of a breakdown's, is saved with its charge before anyone is sent it, under
+  simultaneous requests, crashes, power loss and a full disk.
+- That a cell has the key that it has when it's asked alone. Generated breakdowns are compared with a model
+  that tries every row of a small table.
+- That an analyst who sends many questions or breakdowns at once has the rows counted only for those that they can pay for.
 - That a replaced owner is shut out. To the proofs, the owner is anyone who's signed in with that role.
 - Who may call each route, and the largest sizes, on a table of a million rows.
