@@ -1,7 +1,10 @@
 # Notes
 
 ## Open questions
-None.
+- Is it enough that `min_size` goes by a cell's noisy count? The ticket says to omit a cell with "fewer people
+  in it", but going by the exact count would break rule 6: repeats are free, so anyone could vary `min_size`
+  until a cell vanished, and have its exact count. So a cell that's shown may really have fewer people than
+  `min_size`, or none, and one that's omitted may have more. A journal's rule about true sizes isn't met by it.
 
 ## Rules that must always hold
 1. Rephrasing a question doesn't make it new. Predicates that select the same possible rows have one
@@ -14,9 +17,11 @@ None.
 4. A repeated question costs nothing, even to someone whose budget is gone.
 5. I pay exactly one epsilon for a request that draws any noise, and nothing for any other. It's refused,
    and draws nothing, unless that much is available. Nobody spends more than the owner granted.
-6. No row and no exact count ever reaches an analyst.
+6. No row and no exact count ever reaches an analyst, not even through which cells are omitted.
 7. Only the owner changes the table or grants a budget, and there's never more than one owner.
 8. No possible row is in two cells that share a charge.
+9. The cells that I'm shown and `omitted` add up to the number of cells that I'd get without `min_size`.
+   Without it, a reply has every cell and no `omitted`.
 
 ## Other rules
 - Each analyst has a budget, and the first to ask a question pays for it. Answers are shared by all.
@@ -61,6 +66,8 @@ None.
 ### Breakdowns
 - A cell is the question "the predicate and these groups". It's left out only if no possible row could pass
   it, so one with no rows is answered. Cells and single counts share their stored answers.
+- With `min_size`, a cell whose noisy count is below it is omitted from the reply. It's still drawn, stored and
+  paid for, and counts toward the limits, so a reply may show a charge and no new cell.
 - Each new cell gets its own noise, at today's epsilon. The new cells and their one charge are saved
   together or not at all. An analyst who can't pay gets 402, and not even the stored cells.
 - Groups of one axis get `overlapping_groups` if a possible row passes two, whatever the predicate. The
@@ -68,7 +75,8 @@ None.
 - A breakdown may have 1 to 3 axes, 1 to 100 groups in a list, 2,000 cells before any are left out, 8,000
   bytes in a cell's key, and 1,000,000 bytes of keys in its reply, counting those in `groups`. Past those, or
   for an unknown column or bad cuts, it gets `bad_breakdown`. Keys are measured before JSON's escapes.
-- A cut may be written as 18 or 18.0. A number that isn't whole is a bad cut.
-- A body is malformed (`bad_request`) if it has no `by`, a null, a cut that isn't a number, or an axis in
-  none of the three forms. It may have 6 MB, which holds the longest predicates however they're escaped.
+- A cut or a `min_size` may be written as 18 or 18.0. A number that isn't whole gets `bad_breakdown`, as does
+  a `min_size` outside 1 to 1,000,000,000. That's checked before the predicate and the axes.
+- A body is malformed (`bad_request`) if it has no `by`, a null, a cut or a `min_size` that isn't a number, or
+  an axis in none of the three forms. It may have 6 MB, which holds the longest predicates however they're escaped.
 - The predicate and each group have to be ones that `POST /counts` would take, even if they end up in no cell.
