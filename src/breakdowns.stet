@@ -1,5 +1,6 @@
 // A breakdown is many questions, called cells, that no possible row passes two of. That's why they
 // can share one charge. It's worked out from the declared columns, and never from the rows.
+import decimal { Unbounded }
 import json { Json }
 import ./axes { AskedAxis, Axis, invalid, max_cells }
 import ./columns { Columns }
@@ -12,8 +13,16 @@ import ./values { Code }
 const max_axes = 3
 const max_key_bytes = 1_000_000
 
-pub data AskedBreakdown { predicate: Predicate = "true", by: List<AskedAxis> }
-pub AskedBreakdown is Json
+pub data AskedBreakdown {
+  predicate: Predicate = "true",
+  by: List<AskedAxis>,
+  min_size: json.Number? = none,
+}
+
+pub AskedBreakdown is Json { null_is_none = false }
+
+// The lowest noisy count that a reply shows. It has no say in which cells are answered.
+pub type MinSize = Int where 1 <= it <= 1_000_000_000
 
 // `picks` has the position of the cell's group in each axis.
 pub data Cell { picks: List<Size>, question: Question }
@@ -21,6 +30,7 @@ pub data Cell { picks: List<Size>, question: Question }
 pub type Breakdown {
   pub readonly axes: List<Axis>,
   pub readonly cells: List<Cell>,
+  pub readonly min_size: MinSize?,
   positions: Map<List<Size>, Size>,  // of the cells, by their picks
 }
   claim are_disjoint(@cells) and have_own_texts(@cells)
@@ -96,6 +106,7 @@ pub fn Breakdown.read(asked: AskedBreakdown, columns: Columns) -> Breakdown {
       and are_cells_of(result.cells, read.key, result.axes, columns)
   }
 
+  min_size = asked.min_size.map(written => read_min_size(written))
   if not (1 <= asked.by.size <= max_axes) { fail invalid("a breakdown has to have 1 to 3 axes") }
   predicate = Question.read(asked.predicate, columns)
   by = List.filled_by(asked.by.size, at => Axis.read(asked.by[at], at + 1, columns))
@@ -113,7 +124,15 @@ pub fn Breakdown.read(asked: AskedBreakdown, columns: Columns) -> Breakdown {
     positions[cell.picks] = at
   }
 
-  Breakdown { axes: by, cells, positions }
+  Breakdown { axes: by, cells, min_size, positions }
+}
+
+fn read_min_size(written: json.Number) -> MinSize {
+  if Unbounded.read(written.source)?.int() is some(whole) and MinSize.of(whole) is some(size) {
+    return size
+  }
+
+  fail invalid("min_size has to be a whole number from 1 to 1,000,000,000")
 }
 
 // The keys are measured as they're made, since all of them together could fill a request's memory.

@@ -933,6 +933,102 @@ test "a breakdown costs one epsilon exactly when one of its cells is new" (steps
   })
 }
 
+// Adds a field to a breakdown's body. `value` is JSON.
+fn with_field(body: Str, name: Str, value: Str) -> Text {
+  "{body.trim_suffix("}")},\"{name}\":{value}}"
+}
+
+fn with_min_size(body: Str, min_size: Str) -> Text { with_field(body, "min_size", min_size) }
+
+fn shown(reply: Reply) -> Text { "[{counts_in(reply)}], omitting {reply.int_at("omitted")}" }
+
+// These are cases 1 to 5 of the ticket for `min_size`.
+test "min_size omits the small cells, and says how many there were" with scenarios {
+  with_server(() => {
+    owner = set_up_six("10")
+    (ann, bo) = (add_analyst(owner, "ann", "20"), add_analyst(owner, "bo", "0"))
+    whole = break_down(ann, by_region_and_band)
+    expect counts_in(whole) == "1 2 1 0 0 2 0 0 0" and not whole.contains("omitted")
+    expect bill(whole) == "10.000, leaving 10.000"
+
+    for two in ["2", "2.0"] {
+      expect break_down(bo, with_min_size(by_region_and_band, two)).body
+        == `{"cells":[{"groups":["region = \"north\"","age >= 18 and age <= 64"],`
+          + `"key":"age >= 18 and age <= 64 and region = \"north\"",`
+          + `"count":2,"epsilon":10.000,"repeated":true},`
+          + `{"groups":["region = \"south\"","age >= 65"],"key":"age >= 65 and region = \"south\"",`
+          + `"count":2,"epsilon":10.000,"repeated":true}`
+          + `],"omitted":7,"charged":0.000,"remaining":0.000}`
+    }
+
+    nonempty = with_min_size(by_region_and_band, "1")
+    expect shown(break_down(bo, nonempty)) == "[1 2 1 2], omitting 5"
+    for too_high in ["3", "1000000000"] {
+      reply = break_down(bo, with_min_size(by_region_and_band, too_high))
+      expect reply.status() == 200 and shown(reply) == "[], omitting 9"
+    }
+
+    for (predicate, expected) in [
+      ("age >= 18", "[2 1 2], omitting 3"),
+      (`region = "north"`, "[1 2 1], omitting 0"),
+      ("age > 200", "[], omitting 0"),
+    ] {
+      reply = break_down(bo, with_field(nonempty, "predicate", json.quote(predicate)))
+      expect shown(reply) == expected and bill(reply) == "0.000, leaving 0.000"
+    }
+
+    smokers = `{"predicate":"smoker","by":[{"column":"region"}],"min_size":2}`
+    expect refusal(break_down(bo, smokers)) == "402 over_budget"
+    paid = break_down(ann, smokers)
+    expect shown(paid) == "[2], omitting 2" and bill(paid) == "10.000, leaving 0.000"
+    expect paid.text_at("cells.0.key") == `region = "south" and smoker = true`
+    expect of_cells(paid, "repeated") == ["false"]
+  })
+}
+
+// That ticket's case 6, and some more.
+test "a bad min_size costs nothing, and a good one changes no refusal" with scenarios {
+  budget = each("0", "10")
+  with_server(() => {
+    (ann, since) = (add_analyst(set_up_six("10"), "ann", budget), checkpoint())
+    for number in ["0", "-1", "2.5", "1000000001", "1e30", "1e-30", "1e99999999999999999999"] {
+      reply = break_down(ann, with_min_size(by_region_and_band, number))
+      expect refusal(reply) == "400 bad_breakdown"
+      expect reply.text_at("message").contains("1 to 1,000,000,000")
+    }
+
+    for other in [`"2"`, "true", "null", "[2]", `{}`] {
+      expect refusal(break_down(ann, with_min_size(by_region_and_band, other))) == "400 bad_request"
+    }
+
+    too_many = break_down(ann, `{"by":[{"column":"age"},{"column":"age"}],"min_size":5}`)
+    expect refusal(too_many) == "400 bad_breakdown" and too_many.contains("14641 cells")
+    for (body, _) in refused_breakdowns {
+      if body == `{}` { continue }  // It has no field for this one to follow.
+      expect break_down(ann, with_min_size(body, "5")).body == break_down(ann, body).body
+    }
+
+    expect refusal(ann.post("/counts", `{"predicate":"true","min_size":2}`)) == "400 unknown_name"
+    expect spent(ann) == "0.000" and times_counted(since) == 0
+  })
+}
+
+test "a new cell that's omitted is still paid for and stored" with scenarios {
+  with_server(() => {
+    owner = set_up_six("10")
+    (ann, bo) = (add_analyst(owner, "ann", "20"), add_analyst(owner, "bo", "0"))
+    expect ask(ann, "region = 'north'").int_at("count") == 4
+    expect refusal(break_down(bo, with_min_size(by_region, "3"))) == "402 over_budget"
+    reply = break_down(ann, with_min_size(by_region, "3"))
+    expect shown(reply) == "[4], omitting 2" and of_cells(reply, "repeated") == ["true"]
+    expect bill(reply) == "10.000, leaving 0.000"
+
+    power_loss()
+    start([])
+    expect counts_in(break_down(bo, by_region)) == "4 2 0" and spent(ann) == "20.000"
+  })
+}
+
 // In one world, the owner adds a patient of 70. In the other they add that one and then forty
 // children, one at a time. So the size and the version differ, as do most counts, but none that
 // leaves out the children.

@@ -5,7 +5,7 @@ import json { Json }
 import server/http { Response }
 import ./analysts
 import ./axes { Axis }
-import ./breakdowns { AskedBreakdown, Breakdown, Cell, group_texts }
+import ./breakdowns { AskedBreakdown, Breakdown, Cell, MinSize, group_texts }
 import ./columns { Definition }
 import ./counts { Exact, Tally }
 import ./dataset { Version }
@@ -172,7 +172,7 @@ pub fn cells_settled(state: State, analyst: Str, asked: Breakdown) -> Response? 
 
   (version, cost) = (state.dataset.current_version(), state.dataset.defined().epsilon)
   outcomes = try state.ledger.cells_settled(analyst, version, asked, cost)
-  http.json_of(200, describe_cells(asked, outcomes, state.ledger.budget_of(analyst)))
+  respond_cells(asked, outcomes, state.ledger.budget_of(analyst))
 }
 
 // The reply to a breakdown that has been counted.
@@ -189,11 +189,17 @@ pub fn cells_counted(edit ledger: Ledger, analyst: Str, tally: Tally) -> Respons
   }
 
   outcomes = ledger.answer_cells(analyst, tally)
-  http.json_of(200, describe_cells(tally.breakdown, outcomes, ledger.budget_of(analyst)))
+  respond_cells(tally.breakdown, outcomes, ledger.budget_of(analyst))
 }
 
 data CellResponse { groups: List<Predicate>, key: Text, count: Int, epsilon: Cost, repeated: Bool }
-data BreakdownResponse is Json { cells: List<CellResponse>, charged: Amount, remaining: Amount }
+
+data BreakdownResponse is Json {
+  cells: List<CellResponse>,
+  omitted: Size? = none,
+  charged: Amount,
+  remaining: Amount,
+}
 
 // True if `response` is just the cells' stored answers, with what the analyst has spent since
 // `before` and what they have left.
@@ -227,6 +233,18 @@ spec fn shows_cell(shown: CellResponse, by: [Axis], cell: Cell, answer: Answer) 
     and every at in 0..by.size {
       cell.picks.get(at) is some(pick) and by[at].groups.get(pick)?.text == shown.groups[at]
     }
+}
+
+fn respond_cells(asked: Breakdown, outcomes: [Outcome], budget: Budget) -> Response {
+  http.json_of(200, omit_small(describe_cells(asked, outcomes, budget), asked.min_size))
+}
+
+// This goes by the noisy counts. If it went by the exact ones, an analyst could find them for free,
+// by raising `min_size` until a cell vanished.
+fn omit_small(take whole: BreakdownResponse, min_size: MinSize?) -> BreakdownResponse {
+  least = min_size else return whole
+  cells = whole.cells.filter(cell => cell.count >= least)
+  BreakdownResponse { ..whole, omitted: whole.cells.size - cells.size, cells }
 }
 
 fn describe_cells(asked: Breakdown, outcomes: [Outcome], budget: Budget) -> BreakdownResponse {
