@@ -888,7 +888,11 @@ test "a breakdown's exact counts are kept until the table changes" with scenario
   })
 }
 
-type CellStep = break_down(by_ann: Bool, small: samples.SmallBreakdown) | add_patient
+type CellStep =
+  | break_down(by_ann: Bool, small: samples.SmallBreakdown, min_size: NearNoise?)
+  | add_patient
+
+type NearNoise = Int where 1 <= it <= 1_000
 type CellSteps = List<CellStep> where it.size <= 8
 
 // To this model too, a question is just the possible rows that pass. The noise is large, so a
@@ -901,14 +905,20 @@ test "a breakdown costs one epsilon exactly when one of its cells is new" (steps
     analysts = [add_analyst(owner, "ann", "0.004"), add_analyst(owner, "bo", "0.001")]
     var answered = Map<List<Bool>, Int>(), left = [4, 1]
     for number, step in steps {
-      :break_down(by_ann, small) = step else {
+      :break_down(by_ann, small, min_size) = step else {
         _ = put_patient(owner, "p{number}", 1)
         answered.clear()
         continue
       }
 
       who = if by_ann { 0 } else { 1 }
-      reply = break_down(analysts[who], small.json())
+      body = if min_size is some(size) {
+        with_min_size(small.json(), "{size}")
+      } else {
+        small.json()
+      }
+
+      reply = break_down(analysts[who], body)
       questions = small.cells().map(cell => samples.Formula.all(cell).truth_table())
       cost = if questions.all(question => answered.has(question)) { 0 } else { 1 }
       if reply.status() == 400 {
@@ -918,12 +928,21 @@ test "a breakdown costs one epsilon exactly when one of its cells is new" (steps
       } else {
         left[who] -= cost
         expect bill(reply) == "0.00{cost}, leaving 0.00{left[who]}"
-        expect of_cells(reply, "repeated") == questions.map(question => "{answered.has(question)}")
+
+        // Only a reply without `min_size` has every cell, and by now they're all free.
+        whole = if min_size is none { reply } else { break_down(analysts[1 - who], small.json()) }
+        kept = List
+          .filled_by(questions.size, at => at)
+          .filter(at => min_size is not some(size) or whole.int_at("cells.{at}.count") >= size)
+        expect of_cells(reply, "repeated") == kept.map(at => "{answered.has(questions[at])}")
+        expect of_cells(reply, "count") == kept.map(at => whole.json_at("cells.{at}.count"))
+        expect json.parse(reply.body).at("omitted").opt_int()
+          == min_size.map(_ => questions.size - kept.size)
         for at, question in questions {
-          count = reply.int_at("cells.{at}.count")
+          count = whole.int_at("cells.{at}.count")
           expect answered.get_or_insert(question, count) == count
           if at % 10 == 0 {
-            expect ask(analysts[1 - who], reply.text_at("cells.{at}.key")).int_at("count") == count
+            expect ask(analysts[1 - who], whole.text_at("cells.{at}.key")).int_at("count") == count
           }
         }
       }
@@ -1029,6 +1048,49 @@ test "a new cell that's omitted is still paid for and stored" with scenarios {
   })
 }
 
+fn cells_in(reply: Reply) -> List<Text> {
+  json.parse(reply.body).at("cells").items().map(cell => cell.json())
+}
+
+// The noise is large, so many cells with no rows get a high count, and some with rows a low one.
+test "min_size goes by the noisy counts, so varying it tells an analyst nothing more"
+    with scenarios {
+  with_server(() => {
+    owner = set_up_table("0.1")
+    (ann, bo) = (add_analyst(owner, "ann", "0.1"), add_analyst(owner, "bo", "0"))
+    first = break_down(ann, with_min_size(by_age, "1"))
+    whole = break_down(bo, by_age)
+    (cells, counts) = (cells_in(whole), List.filled_by(121, at => whole.int_at("cells.{at}.count")))
+    expect counts[..100].any(count => count < 0) and counts[100..].any(count => count > 1)
+
+    for min_size in 1..=(counts.max() else 0) + 1 {
+      reply = break_down(bo, with_min_size(by_age, "{min_size}"))
+      kept = List.filled_by(121, at => at).filter(at => counts[at] >= min_size)
+      expect cells_in(reply) == kept.map(at => cells[at])
+      expect reply.int_at("omitted") == 121 - kept.size
+      if min_size == 1 { expect shown(first) == shown(reply) }
+    }
+  })
+}
+
+// The noise is large, so a second draw would show.
+test "analysts who send different min_sizes at the same moment share the cells and one charge"
+    with scenarios {
+  with_server(() => {
+    owner = set_up_six("0.001")
+    analysts = ["ann", "bo", "cy"].map(name => add_analyst(owner, name, "1"))
+    bodies = ["1", "500", "1000000000"].map(size => with_min_size(by_region_and_band, size))
+    replies =
+      simulate(only: [], () => tasks.map_index(3, at => break_down(analysts[at], bodies[at])))
+    for at, reply in replies {
+      expect shown(reply) == shown(break_down(analysts[0], bodies[at]))
+      expect reply.json_at("charged") == spent(analysts[at])
+    }
+
+    expect analysts.map(analyst => spent(analyst)).sorted() == ["0.000", "0.000", "0.001"]
+  })
+}
+
 // In one world, the owner adds a patient of 70. In the other they add that one and then forty
 // children, one at a time. So the size and the version differ, as do most counts, but none that
 // leaves out the children.
@@ -1068,7 +1130,10 @@ test "an analyst with no budget can't tell two tables apart" with scenarios {
     }
 
     for predicate in refused_predicates { expect ask(bo, predicate).status() == 400 }
-    for body in [by_age, by_region_and_band] { expect break_down(bo, body).status() == 402 }
+    for body in [by_age, by_region_and_band, with_min_size(by_age, "2")] {
+      expect break_down(bo, body).status() == 402
+    }
+
     for (body, _) in refused_breakdowns { expect break_down(bo, body).status() == 400 }
   })
 }
@@ -1088,6 +1153,7 @@ test "an analyst can only tell two tables apart by a noisy count" with scenarios
       for analyst in [ann, bo] {
         expect ask(analyst, "age > 60").status() == 200 and ask(analyst, "smoker").status() == 200
         expect break_down(analyst, adults).status() == 200
+        expect break_down(analyst, with_min_size(adults, "1")).status() == 200
         expect break_down(analyst, by_age).status() == 402
         expect ask(analyst, "true").status() == 402
         for predicate in refused_predicates { expect ask(analyst, predicate).status() == 400 }
@@ -1117,6 +1183,7 @@ fn set_up_customer(name: Str) -> Customer {
     analyst,
     `{"predicate":"age > 5","by":[{"column":"age","cuts":[18]},{"groups":["smoker","not smoker"]}]}`,
   )
+  _ = break_down(analyst, with_min_size(`{"by":[{"groups":["age > 60"]}]}`, "2"))
   spare = new_key(owner, name)
   Customer {
     people: [analyst],
