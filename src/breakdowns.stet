@@ -106,6 +106,14 @@ pub fn Breakdown.read(asked: AskedBreakdown, columns: Columns) -> Breakdown {
       and are_cells_of(result.cells, read.key, result.axes, columns)
   }
 
+  claim if succeeds {
+    match asked.min_size {
+      some(written) =>
+        result.min_size is some(size) and Unbounded.read(written.source)?.int() == size
+      none => result.min_size is none
+    }
+  }
+
   min_size = asked.min_size.map(written => read_min_size(written))
   if not (1 <= asked.by.size <= max_axes) { fail invalid("a breakdown has to have 1 to 3 axes") }
   predicate = Question.read(asked.predicate, columns)

@@ -201,8 +201,8 @@ data BreakdownResponse is Json {
   remaining: Amount,
 }
 
-// True if `response` is just the cells' stored answers, with what the analyst has spent since
-// `before` and what they have left.
+// True if `response` is just the cells' stored answers, less any that are under `min_size`, with
+// what the analyst has spent since `before` and what they have left.
 spec fn shows_cells(
   response: Response,
   asked: Breakdown,
@@ -212,7 +212,10 @@ spec fn shows_cells(
   analyst: Str,
 ) -> Bool {
   any describe_cells(_, _, _) returned body {
-    identical(response, http.json_of(200, body))
+    (any omit_small(_, _) returned sent {
+      identical(response, http.json_of(200, sent)) and is_trimmed(sent, body, asked.min_size)
+    })
+      and body.omitted is none
       and body.charged.units == spent_by(after, analyst) - spent_by(before, analyst)
       and body.remaining == after.budget_of(analyst).remaining()
       and body.cells.size == asked.cells.size
@@ -222,6 +225,19 @@ spec fn shows_cells(
           and body.cells[at].repeated
             == (before.stored(version, asked.cells[at].question.text) is not none)
       }
+  }
+}
+
+// True if `sent` is `whole` without the cells whose noisy count is under `min_size`, and says how
+// many those are.
+spec fn is_trimmed(sent: BreakdownResponse, whole: BreakdownResponse, min_size: MinSize?) -> Bool {
+  match min_size {
+    some(least) => sent.cells == whole.cells.filter(cell => cell.count >= least)
+      and sent.omitted is some(omitted)
+      and sent.cells.size + omitted == whole.cells.size
+      and sent.charged == whole.charged
+      and sent.remaining == whole.remaining
+    none => identical(sent, whole)
   }
 }
 
@@ -242,6 +258,14 @@ fn respond_cells(asked: Breakdown, outcomes: [Outcome], budget: Budget) -> Respo
 // This goes by the noisy counts. If it went by the exact ones, an analyst could find them for free,
 // by raising `min_size` until a cell vanished.
 fn omit_small(take whole: BreakdownResponse, min_size: MinSize?) -> BreakdownResponse {
+  claim is_trimmed(result, old whole, min_size)
+
+  // No cell is shown with a count that's too small, and none that's large enough is lost.
+  claim if min_size is some(least) {
+    (every cell in result.cells { cell.count >= least })
+      and every cell in (old whole).cells { cell.count < least or result.cells.has(cell) }
+  }
+
   least = min_size else return whole
   cells = whole.cells.filter(cell => cell.count >= least)
   BreakdownResponse { ..whole, omitted: whole.cells.size - cells.size, cells }
@@ -254,6 +278,7 @@ fn describe_cells(asked: Breakdown, outcomes: [Outcome], budget: Budget) -> Brea
   claim if fails refusal { identical(refusal, over_budget()) }
   claim if succeeds {
     result.remaining == budget.remaining()
+      and result.omitted is none
       and is_charge(result.charged, outcomes)
       and result.cells.size == outcomes.size
       and every at in 0..outcomes.size {
