@@ -88,6 +88,12 @@ def try_longest_keys(owner, longest, rows):
     assert sum(len(cell["key"] + "".join(cell["groups"])) for cell in cells) == 1_000_000
     assert len(cells) == 2_000 and abs(cells[-1]["count"] - rows) < 40
 
+    # Only the last cell has any rows, but the omitted ones' keys still count toward the limit.
+    reply = break_down(key, {"predicate": predicate, "by": by, "min_size": 100})
+    assert reply["cells"] == [cells[-1] | {"repeated": True}] and reply["omitted"] == 1_999
+    longer = {"predicate": predicate.replace("102", "1144"), "by": by, "min_size": 100}
+    assert "1,000,000 bytes" in break_down(key, longer, 400)["message"]
+
 
 def load_patients(owner):
     call(owner, "PUT", "/table", {"columns": COLUMNS, "epsilon": 0.01})
@@ -149,6 +155,13 @@ def try_largest_breakdowns(owner):
     reply = break_down(key, f'{{"predicate":{escaped("serial >= 0")},"by":[{by}]}}')
     assert reply["remaining"] == 0
     assert_500_rows_each(reply["cells"])
+
+    # A min_size may fill the body too.
+    with_min_size = '{"by":[{"column":"age"},{"column":"ward"}],"min_size":%s}'
+    reply = break_down(key, with_min_size % ("400." + "0" * 5_999_000))
+    assert_500_rows_each(reply["cells"])
+    assert reply["omitted"] == 0
+    assert break_down(key, with_min_size % ("9" * 5_999_000), 400)["error"] == "bad_breakdown"
 
 
 server = start()
