@@ -76,6 +76,19 @@ cell. Cells that no possible row could pass are left out. A cell is an ordinary 
 alone afterwards, and a breakdown with no new cell is free too. There may be 2,000 cells, and NOTES.md has the
 other limits.
 
+To omit the small cells, add a `min_size` from 1 to 1,000,000,000. The reply has the cells whose `count` is at
+least that, and `omitted` says how many others there were. The price is that of the whole breakdown, so this
+repeat is free.
+
+    api $ANN POST /breakdowns '{"by": [{"column": "region"}, {"column": "age", "cuts": [61]}], "min_size": 10}'
+    # {"cells":[
+    #   {"groups":["region = \"south\"","age <= 60"],"key":"age <= 60 and region = \"south\"","count":12,"epsilon":0.100,"repeated":true}
+    #  ],"omitted":3,"charged":0.000,"remaining":0.800}
+
+**`min_size` goes by the noisy count,** since going by the exact one would give it away. So a cell that's shown
+may really have fewer people, and one that's omitted may have more. The cell above has nobody in it. At an
+epsilon of 0.1, about one empty cell in five passes a `min_size` of 10, and at an epsilon of 1, one in 30,000.
+
 ### What the owner should know
 - **Epsilon covers adding or removing one row.** Changing a row can move it from one cell to another, so it
   can count twice in a breakdown.
@@ -146,12 +159,15 @@ goes for all the new cells of a breakdown together.
   exactly when it has a new cell that the budget can't cover.
 - `POST /breakdowns` reads and counts every cell in one snapshot. Its reply has the stored answers, what the
   caller was really charged, and what they have left.
+- With `min_size`, the reply has just the cells whose stored noisy count is at least that, unchanged and in
+  order. Those and `omitted` add up to all the cells, and the charge is for all of them. Without it, the reply
+  has every cell and no `omitted`. Which values of `min_size` are refused is only tested.
 
 **What an analyst can learn**
 - Take two tables with any rows and any version numbers. If their definitions, their current noisy
   answers and the analyst's budget are the same, so is every reply or refusal that needs no new count.
 - Once a question or a breakdown is counted, whether it's refused doesn't depend on the counts. Its reply has
-  just the keys, the stored answers and the analyst's budget in it.
+  just the keys, the stored answers, how many of those were under `min_size`, and the analyst's budget in it.
 - The compiler keeps the rows private to src/dataset.stet, and an exact count to src/counts.stet. Only
   `POST /rows` may ask for the number of rows, and only it, the cache and the ledger for the version's number.
 - That covers the four routes in src/asking.stet. It doesn't cover panics, or the headers and refusals that
