@@ -96,7 +96,8 @@ epsilon of 0.1, about one empty cell in five passes a `min_size` of 10, and at a
   the budgets by their total.
 - **Timing leaks.** A new question or breakdown takes longer when more rows match. On 2,000 rows of 100
   columns, one timing gave a count to about 500 rows, where the noise at an epsilon of 0.001 is about 1,400.
-  Each timing has to be paid for, unless answers can't be saved, as when the disk or memory is full.
+  A timing is free if its request fails, as on an overloaded server, or when the disk or memory is full. An
+  analyst who fills the memory (see below) can then average thousands of timings, and get a nearly exact count.
 - **Changing rows one at a time leaks.** A change makes old questions new, so an analyst who asks again after
   each one counts the changes exactly. Change rows in batches.
 - **Restoring a backup leaks.** It forgets later answers and charges, so those questions draw fresh noise, which
@@ -119,80 +120,74 @@ ask again. Either the answer was saved with its charge and is now a repeat, or n
 goes for all the new cells of a breakdown together.
 
 ## What's proved
+A "possible row" is any row that the columns allow, whether or not the table has it.
+
 **Keys**
-- A predicate that's answered has a key that selects just the possible rows that it's true of, through any
-  comparison, `in`, `not`, `and` and `or`. Two that are equivalent get the same key, and so the same stored
-  answer. Order and repetition don't matter, and canonicalizing a key leaves it unchanged.
-- The proof starts from the parsed predicate. It takes the filter library's word on which of a category's
-  or a boolean's values pass a comparison, and the decimal library's on which integers a number such as
-  60.5 lies between. It doesn't say which predicates are refused.
+- A question's key selects just the possible rows that its predicate is true of.
+- Two predicates that are true of the same possible rows get the same key, and so the same stored answer. Order
+  and repetition don't matter, and canonicalizing a key leaves it unchanged.
 
 **Rows and counts**
-- Applying a batch stores its values, removes the ids that it lists, and changes no other row. That the
-  owner's routes pass on what was sent is only tested.
-- On every route, the table gets a new version exactly when its rows or columns change, and only the
-  owner changes the table or grants a budget.
-- Counting gives the number of rows that the key selects. The cache is given that number, under that key
-  and version. That the cache gives the same number back is only tested.
+- A batch stores the rows that it puts, removes the ids that it lists, and changes no other row.
+- The table gets a new version exactly when its rows or columns change.
+- Only the owner changes the table or grants a budget.
+- The exact count for a question or a cell is the number of rows that its key selects. All of a request's counts
+  are of one version of the table, and its answers are stored under that version.
 
 **Noise and budgets**
-- A new answer to a single question is that number plus exactly one draw of noise, at the epsilon that's charged. A repeat gets
-  the stored answer, and draws and costs nothing. The ledger answers a new question exactly when the
-  analyst's budget covers it, and otherwise draws and costs nothing.
-- Noise is only drawn inside a change to the store. No route replaces or removes a stored answer, and on
-  every route, an analyst pays exactly one epsilon for a change that adds any answers in their name, and
-  nothing for any other.
-- `POST /counts` reads and counts the question in one snapshot of the table. It gives the ledger that
-  count, that snapshot's version and the name that the caller's key belongs to. The reply's count is the
-  stored one.
+- A new answer is the exact count plus one draw of noise, at the epsilon that's charged.
+- A repeat gets the stored answer. It draws no noise and costs nothing.
+- A stored answer is never replaced or removed.
+- A request that draws any noise costs its caller exactly one epsilon, and any other costs nothing.
+- A request passes the budget check exactly when it has nothing new, or the budget covers one epsilon. One that
+  doesn't pass draws no noise.
+- A reply has the stored answers, what the caller was charged, and what they have left.
 
 **Breakdowns**
 - No possible row is in two cells of a breakdown, and only the cells of one breakdown can share a charge.
-- A cell's key selects just the possible rows that pass the predicate and the cell's groups, and a cell is left
-  out exactly when there are none. That the axes have the groups that were asked for is only tested, as are
-  the order of the cells and which breakdowns are refused.
-- The one pass over the rows gives each cell the number of rows that its key selects. As above, that the
-  cache gives the same numbers back is only tested.
-- A stored cell keeps its answer. There's one draw of noise for each new cell, and each is stored as its
-  number plus one of those draws, at the epsilon that's charged. That no two use the same draw is only tested.
-- One epsilon is charged if any noise is drawn, and otherwise nothing changes. The ledger refuses a breakdown
-  exactly when it has a new cell that the budget can't cover.
-- `POST /breakdowns` reads and counts every cell in one snapshot. Its reply has the stored answers, what the
-  caller was really charged, and what they have left.
-- With `min_size`, the reply has just the cells whose stored noisy count is at least that, unchanged and in
-  order. Those and `omitted` add up to all the cells, and the charge is for all of them. Without it, the reply
-  has every cell and no `omitted`. Which values of `min_size` are refused is only tested.
+- A cell's key selects just the possible rows that pass the predicate and the cell's groups. A cell is left out
+  as impossible exactly when there are none.
+- There's one draw of noise for each new cell. That no two cells are given the same draw is only tested.
+- With `min_size`, the reply has just the cells whose noisy count is at least that, unchanged and in order.
+  Those and `omitted` add up to all the cells, and the price is the same. Without it, the reply has every cell
+  and no `omitted`.
 
-**What an analyst can learn**
-- Take two tables with any rows and any version numbers. If their definitions, their current noisy
-  answers and the analyst's budget are the same, so is every reply or refusal that needs no new count.
-- Once a question or a breakdown is counted, whether it's refused doesn't depend on the counts. Its reply has
-  just the keys, the stored answers, how many of those were under `min_size`, and the analyst's budget in it.
-- The compiler keeps the rows private to src/dataset.stet, and an exact count to src/counts.stet. Only
-  `POST /rows` may ask for the number of rows, and only it, the cache and the ledger for the version's number.
-- That covers the four routes in src/asking.stet. It doesn't cover panics, or the headers and refusals that
-  the server library adds, such as a 507 when the disk or memory is full. Nor does it cover timing, or the
-  429 for a question that has waited too long. A new question's time does depend on the rows (see above).
+**What's in an analyst's replies**
+- A reply or refusal that needs no new count depends only on the request, the columns, the epsilon, the
+  analyst's budget and the current version's stored answers. It doesn't depend on the rows or the version's number.
+- After a count, the rows reach the reply only through the noisy answers. The service never refuses a question
+  because of what its count is.
+- The compiler keeps the rows, their number, the version's number and the exact counts from the code that
+  writes an analyst's reply.
 
-These proofs rely on the server library's store, and its check of who is calling, working as they say.
-They're about calls that return, and don't rule out a panic.
+**What the proofs leave out**
+- **They don't show that an analyst learns nothing else.** They don't cover how long a request takes, or the
+  headers and errors that the server library adds. Both the time and whether a busy server gives up can depend
+  on the rows. See "Timing leaks" above.
+- **They don't promise an answer.** Even a valid question or a repeat may fail, as with a 429 after a long wait,
+  or a 5xx from a panic or a server that's short of time, memory or disk.
+- **They start once a request has been parsed,** and don't say which requests are refused as invalid.
+- **They trust the libraries** to save each change, to say who is calling, to give back the exact count that
+  was cached, to compare a category or a boolean with a value, and to place a number such as 60.5 between two integers.
 
 ## What's checked as it runs
 - A key's text reads back as the same key, for every question, group and cell. That's why predicates that differ on a
   possible row never share an answer.
-- No budget's spending is over its limit. The rules that are proved for every route are also checked on
-  every change.
+- Nobody's spending is over their budget.
+- Every change is also checked against the proved rules on versions, the owner, stored answers and charges.
 
 ## What's only tested
-- Parsing a predicate, which ones are refused, and the two libraries' verdicts above. Generated predicates
-  are compared with the filter library on every row of a small table, and decimals with their digits.
-- Which batches and definitions are accepted, the cache of exact counts, and the noise's distribution.
+- Parsing a predicate, and the libraries' comparisons. Generated predicates are compared with the filter library
+  on every row of a small table, and decimals with their digits.
+- Which predicates, breakdowns, values of `min_size`, batches and definitions are accepted, and that the owner's
+  routes pass on what was sent.
+- The cache of exact counts, and that the noise has the right distribution, which is what makes it private.
 - That the whole server sends an analyst the same bytes, headers and refusals included, for two tables
   that differ in size and version but not in the noisy counts that were asked for.
 - That an answer, or all of a breakdown's, is saved with its charge before anyone is sent it, under
   simultaneous requests, crashes, power loss and a full disk.
-- That a cell has the key that it has when it's asked alone. Generated breakdowns are compared with a model
-  that tries every row of a small table.
+- That a breakdown has the groups that were asked for, that its cells are in order, and that a cell has the key
+  that it has when it's asked alone. Generated breakdowns are compared with a model that tries every row of a small table.
 - That an analyst who sends many questions or breakdowns at once has the rows counted only for those that they can pay for.
 - That a replaced owner is shut out. To the proofs, the owner is anyone who's signed in with that role.
-- Who may call each route, and the largest sizes, on a table of a million rows.
+- Who may call each route, and the largest sizes, on a table of a million rows of three columns.
