@@ -1,5 +1,44 @@
 # Reviews
 
+## 2027-01-07, second review, at 97d72e4
+No new bug. This looked where the review below didn't, and everything here was seen in the built server. The code
+hasn't changed since that review, so its bug and its gaps are still open.
+
+### For the owner to decide
+1. **An analyst who asks during a reload pays for a count of part of the table, with no warning.** Adding one value
+   to a category gets 409 `has_rows`, so every row has to be removed and put back, 10,000 at a time. With 30,000
+   smokers, `smoker` gave 10,000 after the first batch, and cost another epsilon once the load was done. That follows
+   NOTES.md, but no route pauses questions, or swaps in a whole table.
+2. **A short, ordinary question can be refused for the length of its key.** Declare 1,000 diagnoses named like
+   `D000 malignant neoplasm of some organ`, of which 250 are neoplasms. `diagnosis contains "neoplasm"` gets 400, "the
+   predicate's key would have over 8,000 bytes". So does a breakdown by diagnosis with that predicate, though its
+   cells' keys are short and the same breakdown without it is answered. NOTES.md gives the limit.
+3. **A journal that loses its end after a crash is accepted, which gives a second draw.** After a kill, I cut off
+   the last five answers. The server started, logged that it had removed an incomplete line, and treated those five
+   questions as new. This is the known gap for backups by another way. After a clean stop, the same cut was refused.
+4. **A removed row stays on disk for a while.** After its removal, its id and values could still be read in
+   data/state.1. The store's guide says that this can last a day, and neither README.md nor NOTES.md mentions it.
+5. **Data from the first release can still have two owners.** That release added an owner for each new
+   `OWNER_NAME`. Started on such data with `OWNER_NAME` unset, today's build served both. Setting it left just one.
+
+### What else was tried, and held
+- Upgrading data from 826039e kept the answers and the spending, and a breakdown reused an old answer as a cell.
+  Going back to that build afterwards was refused.
+- Eight analysts got 8,136 breakdowns while the owner made 576 versions, through five kills and five clean stops.
+  Each reply was of one version that was current during the request, no version had two answers, and the charges added up.
+- An analyst with no budget held their own turn for 30 s, and queued from 40 bodies of 6 MB to 1,500 of 60 KB behind it.
+  On servers of 256 MB and 1 GB, the owner's writes all succeeded, and so did another analyst's new questions, within 30 ms.
+- On four cores, 100 questions and breakdowns sent at once by two keys, on a budget for one, had the rows counted once.
+  None of 16 odd headers, such as bad idempotency keys and timeouts, made a request fail after its count.
+- With memory full of answers or of rows (17 million at 512 MB), the server restarted, and the owner could be replaced.
+- At a limit on the journal's size, new breakdowns got 507 and cost nothing. A new count was answered once it was lifted.
+- A changed byte in the journal, or a missing or empty journal, was refused. With the data folder removed or
+  replaced while in use, new questions got 503, though `/healthz` still said ok.
+- 32 batches of nearly 4 MB at once, and 50 analysts at once on 99 categories of 1,000 values. Only the heaviest
+  breakdown, which takes 2 s alone, overloaded it, and 18 of those 50 got 503 at 30 s.
+- About 75 oddly written predicates, nesting of 100 and 101, odd budgets, cells, row ids and analysts' names, and
+  paging through 252 analysts. No row's id reached the log. A row's integer can't be written as 70.0, though a cut can.
+
 ## 2027-01-07, at b1cda39
 One bug, and some gaps for the owner to decide. Everything below was seen in the built server.
 
