@@ -72,6 +72,47 @@ test "once the server is started with a new owner, the old one is shut out" with
   })
 }
 
+// All that the first release did about owners. It added one for each new name, and disabled nobody.
+fn first_release(_: Str) -> u8 {
+  {
+    with saved_state.Store = database.open() {
+      members.add_admin_from_env("OWNER_NAME", "OWNER_PASSWORD", database, role: owner_role)
+    }
+  } catch e {
+    Log.line("{e}")
+    return 1
+  }
+
+  0
+}
+
+// Runs `scene` with the server stopped, on data that the first release was started on with each
+// name.
+fn with_old_owners(names: [Text], scene: fn()) {
+  settings: [Str] = ["DATA=data", "OWNER_PASSWORD=a long password"]
+  scenarios.run(main, autostart: false, settings, other_programs: first_release, () => {
+    for name in names {
+      named = "OWNER_NAME={name} OWNER_PASSWORD='a long password'"
+      expect scenarios.run_command(named, program: "first").exit_code == 0
+    }
+
+    scene()
+  })
+}
+
+// Case 8 of the ticket for five faults.
+test "on data with two owners, the server doesn't start until it's told which is meant"
+    with scenarios {
+  with_old_owners(["olive", "pat"], () => {
+    refused = scenarios.start_command("PORT=8090")
+    expect refused.wait_for_exit(10s) == 2 and refused.stderr().contains("OWNER_NAME")
+    for name in ["pat", ""] {
+      start(["OWNER_NAME={name}"])
+      expect log_in("pat").status() == 200 and log_in("olive").status() == 401
+    }
+  })
+}
+
 type Person = olive | bob | cleo
 type Start = naming(Person, with_password: Bool) | naming_nobody
 type Starts = List<Start> where it.size <= 5
