@@ -154,6 +154,37 @@ test "only the owner who was last named can log in or use a session" (starts: St
   })
 }
 
+type OldOwners = List<Person> where 1 <= it.size <= 4
+
+test "whatever owners the data has, a server that starts has just one" (
+  old_owners: OldOwners,
+  starts: Starts,
+) with scenarios {
+  with_old_owners(old_owners.map(person => Text(person.name)), () => {
+    var has_account = Set.of(old_owners), could_be_meant = Set.of(old_owners)
+    for next in starts {
+      var named = "OWNER_NAME="
+      if next is :naming(person, with_password) {
+        password = if with_password { "a long password" } else { "" }
+        named = "OWNER_NAME={person.name} OWNER_PASSWORD='{password}'"
+        could_be_meant = Set.of([person])
+        if with_password { has_account.add(person) }
+      }
+
+      server = scenarios.start_command("PORT=8090 {named}")
+      if server.wait_for_exit(10s) is some(code) {
+        expect code == 2 and could_be_meant.size > 1
+        continue
+      }
+
+      owners = Person.all.filter(person => log_in(person.name).status() == 200)
+      expect owners.size <= 1 and Set.of(owners) == could_be_meant.intersection(has_account)
+      server.signal(:term)
+      expect server.wait_for_exit(30s) == 0
+    }
+  })
+}
+
 test "the owner defines the table, and that outlasts a crash" with scenarios {
   with_server(() => {
     owner = log_in_owner()
