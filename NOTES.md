@@ -54,7 +54,8 @@
 - A budget belongs to the analyst's name, and all of their keys share it. It can't be set below what's
   been spent (409). Analysts can't be deleted, so revoke their keys instead.
 - If `OWNER_NAME` is new and has no usable password, there's no owner until a restart mends that. Analysts
-  are still served. If it's unset, the owner stays the same.
+  are still served. If it's unset, the owner stays the same, and on data that has several owners the server
+  exits with 2 and says to set it.
 - Every row has a value in every column. A batch that both puts and removes an id gets 400.
 - An epsilon is from 0.001 to 10, and a budget from 0 to 1,000,000, each with up to three decimal places.
 - A predicate and its key may each have 8,000 bytes, and a predicate may nest 100 deep.

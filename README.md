@@ -110,7 +110,8 @@ epsilon of 0.1, about one empty cell in five passes a `min_size` of 10, and at a
 There's one owner, who is whoever `OWNER_NAME` last named. To hand the table over, or if the password is lost
 or stolen, restart with a new name and `OWNER_PASSWORD`. That ends the old owner's sessions and logins.
 Analysts' keys go on working, so revoke any that the old owner may have kept. Naming an earlier owner
-brings them back with the password that they had, since `OWNER_PASSWORD` is only used for a new name.
+brings them back with the password that they had, since `OWNER_PASSWORD` is only used for a new name. Data from
+the first release may have several owners, and the server won't start on it until `OWNER_NAME` says which is meant.
 
 ### If an answer can't be saved
 A count is only sent once it's on disk. If the disk is full, or the server dies first, the draw is thrown
@@ -189,5 +190,5 @@ A "possible row" is any row that the columns allow, whether or not the table has
 - That a breakdown has the groups that were asked for, that its cells are in order, and that a cell has the key
   that it has when it's asked alone. Generated breakdowns are compared with a model that tries every row of a small table.
 - That an analyst who sends many questions or breakdowns at once has the rows counted only for those that they can pay for.
-- That a replaced owner is shut out. To the proofs, the owner is anyone who's signed in with that role.
+- That there's one owner, and that a replaced one is shut out. To the proofs, the owner is anyone who's signed in with that role.
 - Who may call each route, and the largest sizes, on a table of a million rows of three columns.

@@ -12,7 +12,7 @@ import ./state { database, owner_role }
 // are disabled and not removed, since the library never adds a name twice, and so a mistyped one
 // couldn't be taken back.
 pub fn appoint_owner() {
-  name = settings.text("OWNER_NAME") else return
+  name = settings.text("OWNER_NAME") else return check_one_owner()
   members.add_admin_from_env("OWNER_NAME", "OWNER_PASSWORD", database, role: owner_role)
   known = database.members()
   owner_id = known.by_name(name)?.id
@@ -27,6 +27,13 @@ pub fn appoint_owner() {
         members.disable(edit tx, member.id, members.allowed_by_app(), database)
       }
     })
+  }
+}
+
+// Data from the first release may have several owners, and can't say which of them is meant.
+fn check_one_owner() {
+  if database.members().list().items.count(member => not member.disabled) > 1 {
+    fail settings.invalid("OWNER_NAME", "the data has several owners, so set this to the right one")
   }
 }
 

@@ -108,7 +108,7 @@ test "on data with two owners, the server doesn't start until it's told which is
     expect refused.wait_for_exit(10s) == 2 and refused.stderr().contains("OWNER_NAME")
     for name in ["pat", ""] {
       start(["OWNER_NAME={name}"])
-      expect log_in("pat").status() == 200 and log_in("olive").status() == 401
+      expect log_in("pat").status() == 200 and refusal(log_in("olive")) == "403 shut_out"
     }
   })
 }
