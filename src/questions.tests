@@ -1,13 +1,9 @@
 import json
 import ./columns { Definition }
-import ./samples { patients }
+import ./samples { category, patients }
 
 fn columns_of(column: Str) -> Columns {
   json.decode<Definition>("\{\"epsilon\":1,\"columns\":[{column}]}").columns
-}
-
-fn category(name: Str, labels: List<Text>) -> Text {
-  json.object().put("type", "category").put("name", name).put("values", labels).finish()
 }
 
 // Answers are stored under these texts, so they have to stay the same in later releases.

@@ -21,6 +21,11 @@ pub fn patient(age: Int, region: Str = "north", smokes: Bool = false) -> Cells {
   json.try_decode<Cells>(cells) else panic("that's an object")
 }
 
+// A column of a definition, as JSON.
+pub fn category(name: Str, labels: List<Text>) -> Text {
+  json.object().put("type", "category").put("name", name).put("values", labels).finish()
+}
+
 // The table with ages from 0 to 5, so that a test can try every possible row.
 pub fn small() -> Definition {
   json.try_decode<Definition>(patients_json.replace("120", "5")) else panic("the sample is valid")
