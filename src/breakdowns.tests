@@ -119,3 +119,35 @@ test "the cells are the model's, each with the key that it has when it's asked a
     expect breakdown.cells.count(cell => cell.question.key.matches(row)) <= 1
   }
 }
+
+type LabelCount = Int where 1 <= it <= 1_000
+type Padding = Int where 0 <= it <= 60
+type Marks = List<Bool> where 1 <= it.size <= 20
+
+// The marks repeat along the values, so they can pick out few or many, in runs or scattered.
+test "one condition is answered on any category, alone, as a predicate and as a group" (
+  fewer: LabelCount,
+  shorter: Padding,
+  marks: Marks,
+) {
+  name = each(Text("in"), "n".repeat(64))
+  is_marked = List.filled_by(1_001 - fewer, at => marks[at % marks.size])
+  labels = List.filled_by(is_marked.size, at => {
+    at.zero_pad(3) + (if is_marked[at] { "+" } else { "-" }) + `"`.repeat(60 - shorter)
+  })
+
+  listed = samples.category(name, labels) + `,{"type":"boolean","name":"x"}`
+  columns = json.decode<Definition>("\{\"epsilon\":1,\"columns\":[{listed}]}").columns
+  predicate = "`{name}` contains '+'"
+  question = Question.read(Predicate(predicate), columns)
+  expect List.filled_by(labels.size, at => question.key.matches([at, 0])) == is_marked
+  expect Question.read(question.text, columns) == question
+
+  under = read("\{\"predicate\":\"{predicate}\",\"by\":[\{\"column\":\"x\"}]}", columns)
+  beside = read("\{\"by\":[\{\"groups\":[\"{predicate}\"]},\{\"column\":\"x\"}]}", columns)
+  expected = ["not x", "x"]
+    .map(other => Question.read(Predicate("{predicate} and {other}"), columns).text)
+    .filter(text => text != "false")
+  expect under.cells.map(cell => cell.question.text) == expected
+  expect beside.cells.map(cell => cell.question.text) == expected
+}
