@@ -59,6 +59,8 @@
 - Every row has a value in every column. A batch that both puts and removes an id gets 400.
 - An epsilon is from 0.001 to 10, and a budget from 0 to 1,000,000, each with up to three decimal places.
 - A predicate and its key may each have 8,000 bytes, and a predicate may nest 100 deep.
+- A key lists all of its categories' values by position exactly when their names wouldn't fit. A predicate may
+  always use `.position in (…)`, but no other test of a position. One that the category lacks gets 400.
 - A definition may have 1 MB and 100 columns, a category 1,000 values of 64 bytes, and an integer a range
   within ±10^15. A batch may have 4 MB and 10,000 rows, with ids of 128 bytes.
 - A column's name is a lower-case word, and an analyst's has lower-case letters, digits, `_` and `-`. Each

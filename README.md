@@ -53,6 +53,11 @@ also by `contains`, `starts_with` and `like`. Conditions combine by `and`, `not`
 whose alternatives may differ in only one column. `true` counts every row. The noise is discrete
 Laplace with a scale of 1/epsilon, so a count can be negative.
 
+A predicate and its key may each have 8,000 bytes, and any key can be sent back as a predicate. A key that has no
+room to name its categories' values gives their positions in `GET /table`, counting from 0. So among 1,000
+diagnoses, `diagnosis contains "neoplasm"` may have the key `diagnosis.position in (0, 4, 8, …)`. That leaves
+room for conditions on any three categories, whatever their values. With more, a key may be too long, and get 400.
+
 ### Breakdowns
 Nobody is in two cells of a breakdown, so one epsilon pays for all of its new cells. Here the second cell is
 the question that Ann has already asked.
@@ -73,8 +78,8 @@ the question that Ann has already asked.
 
 A cell takes one group from each axis, the last changing fastest, and an optional `predicate` narrows every
 cell. Cells that no possible row could pass are left out. A cell is an ordinary question, so it's free to ask
-alone afterwards, and a breakdown with no new cell is free too. There may be 2,000 cells, and NOTES.md has the
-other limits.
+alone afterwards, and a breakdown with no new cell is free too. There may be 2,000 cells, with 8,000 bytes in
+a cell's key and 1,000,000 bytes of keys in all, counting those in `groups`. NOTES.md has the other limits.
 
 To omit the small cells, add a `min_size` from 1 to 1,000,000,000. The reply has the cells whose `count` is at
 least that, and `omitted` says how many others there were. The price is that of the whole breakdown, so this

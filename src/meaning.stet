@@ -24,6 +24,12 @@ pub spec fn accepts(filter: Filter, columns: [Column], row: [Int]) -> Bool {
         } else {
           label_passes(filter, columns[at], row[at])
         }
+    // This is how the library reads `region.position in (0, 2)`.
+    :exists(name, test) => columns.find_where(
+      column => name.levels_up == 0 and column.name() == name.text
+    ) is some(at)
+      and at < row.size
+      and number_passes(test, row[at])
     else => false
   }
 }

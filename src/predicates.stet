@@ -1,6 +1,6 @@
 // Reads an analyst's predicate, such as `age > 60 and region = "north"`, as a key.
 import error
-import filters { Filter, Value }
+import filters { Filter, Name, Value }
 import ./columns { Column, Columns }
 import ./keys { Condition, Key, are_within, is_possible, passes }
 import ./meaning { accepts, could_hold, label_passes, number_passes }
@@ -53,11 +53,14 @@ fn conditions_of(filter: Filter, is_negated: Bool, columns: Columns) -> List<Con
     :none_of(parts) => join(parts, needs_all: not is_negated, not is_negated, columns)
     :compare(:field(name), _, :value(_))
         | :compare(:value(_), _, :field(name))
-        | :one_of(:field(name), _) => {
+        | :one_of(:field(name), _)
+        | :exists(name, :one_of(:field(Name { text: "position", levels_up: 0 }), _)) => {
       at = columns.find_where(column => name.levels_up == 0 and column.name() == name.text)
         else fail invalid("the predicate names a column that the table doesn't have")
       column = columns[at]
-      passing = if column is :integer(_) {
+      passing = if filter is :exists(_, test) {
+        positions_passing(test, column)
+      } else if column is :integer(_) {
         numbers_passing(filter, column.domain())
       } else {
         labels_passing(filter, column)
@@ -148,6 +151,24 @@ fn labels_passing(test: Filter, column: Column) -> Values {
   }
 
   Values.of(passing)
+}
+
+// The values of a category that `test` lists by their positions, as in `region.position in (0, 2)`.
+fn positions_passing(test: Filter, column: Column) -> Values {
+  claim if succeeds {
+    every code: Int {
+      covers(result.spans, code) == (column.has(code) and number_passes(test, code))
+    }
+  }
+
+  if column is not :category(_) { fail invalid("only a category's values have positions") }
+  domain = column.domain()
+  if test is :one_of(_, listed)
+      and not listed.all(value => value is :int(at) and domain.low <= at <= domain.high) {
+    fail invalid("the predicate names a position that its column doesn't have")
+  }
+
+  numbers_passing(test, domain)
 }
 
 // The integers of `domain` that pass `test`.

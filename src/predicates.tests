@@ -10,6 +10,7 @@ test "a predicate has the same key in other words" {
       `age >= 61 and region in ('north', 'north')`,
       `60 < age and age > 18 and age < 1e999 and "north" = region`,
       `age > 60.5 and region not in ("south", "east", "west")`,
+      "age > 60 and region.position in (0) and not region.position in (3, 1)",
       `not (age <= 60 or region != "north")`,
       `age >= 60 and age != 60 and region starts_with "N" and (smoker or not smoker)`,
       `(age > 60 and age < 90 or age >= 90 or false) and region like "%rth" and true`,
@@ -44,6 +45,14 @@ test "a predicate that doesn't suit the table is refused" {
       "region > 1",
       `region in ("north", 1)`,
       "smoker = 1",
+      "region.position in (4)",
+      "region.position in (-1)",
+      "region.position in (0.5)",
+      `region.position in ("north")`,
+      "region.position > 1",
+      "region.size in (1)",
+      "age.position in (1)",
+      "height.position in (1)",
       "age > 60 or smoker",
       "not (age > 60 and smoker)",
     )

@@ -38,7 +38,8 @@ pub fn Question.of(take key: Key, columns: Columns) -> Question? {
       and read_back == question.key
   }
 
-  text = try Predicate.of(key_text(key, columns))
+  text = Predicate.of(key_text(key, columns, :labels))
+    else try Predicate.of(key_text(key, columns, :positions))
 
   // Otherwise two keys could have one text, and so share an answer.
   read_back = predicates.read_key(text, columns) catch _ { panic("a key's text can't be read") }
@@ -46,18 +47,22 @@ pub fn Question.of(take key: Key, columns: Columns) -> Question? {
   Question { key, text }
 }
 
+// How a key lists a category's values. One condition's labels can take 66,000 bytes, and its
+// positions about 2,500.
+type Listing = labels | positions
+
 // Careful: stored answers are found by this text, so changing how a key is written would draw fresh
 // noise for questions that have already been answered.
-fn key_text(key: Key, columns: Columns) -> Text {
+fn key_text(key: Key, columns: Columns, listing: Listing) -> Text {
   var conditions = List<Text>()
   for at, column in columns {
     (allowed, others) = (key.allowed[at], key.allowed[at].complement(column.domain()))
     if allowed.spans.is_empty() { return "false" }
     if others.spans.is_empty() { continue }
 
-    listed = alternatives(column, allowed)
+    listed = alternatives(column, allowed, listing)
     positive = if listed.size == 1 { listed[0] } else { "({listed.join(" or ")})" }
-    negative = "not ({alternatives(column, others).join(" or ")})"
+    negative = "not ({alternatives(column, others, listing).join(" or ")})"
     conditions.push(if negative.size < positive.size { negative } else { positive })
   }
 
@@ -66,7 +71,8 @@ fn key_text(key: Key, columns: Columns) -> Text {
 
 // Conditions that together cover `set`: one for its single values, and one for each range of
 // numbers.
-fn alternatives(column: Column, set: Values) -> List<Text> {
+fn alternatives(column: Column, set: Values, listing: Listing) -> List<Text> {
+  if column is :category(_) and listing is :positions { return [positions_text(column, set)] }
   var singles = List<Text>(), ranges = List<Text>()
   for span in set.spans {
     if column is :integer(_) and span.low < span.high {
@@ -81,6 +87,15 @@ fn alternatives(column: Column, set: Values) -> List<Text> {
     [single] => ["{column.name()} = {single}"] + ranges
     else => ["{column.name()} in ({singles.join(", ")})"] + ranges
   }
+}
+
+fn positions_text(column: Column, set: Values) -> Text {
+  var positions = List<Text>()
+  for span in set.spans {
+    for code in span.low..=span.high { positions.push("{code}") }
+  }
+
+  "{column.name()}.position in ({positions.join(", ")})"
 }
 
 fn range_text(column: Column, span: Span) -> Text {

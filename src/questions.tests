@@ -47,9 +47,32 @@ test "names that look like operators, and labels with quotes, read back" {
     == name + ` in ("a\"b", "a\\")`
 }
 
-test "a short predicate whose key would be too long is refused" {
-  labels = List.filled_by(1_000, at => "{at.zero_pad(30)}-{at % 2}")
-  expect Question.read(`ward like "%-0"`, columns_of(category("ward", labels))) fails error.Error {
+// Each has 1,000 values of 30 bytes, which end in 0 and 1 by turns.
+fn wards(names: [Text]) -> Columns {
+  labels = List.filled_by(1_000, at => "{at.zero_pad(28)}-{at % 2}")
+  columns_of(names.map(name => category(name, labels)).join(","))
+}
+
+// Answers are stored under these texts too.
+test "a key that has no room for its categories' values gives their positions" {
+  (low, even) = (List.filled_by(300, at => "{at}"), List.filled_by(500, at => "{2 * at}"))
+  (predicate, expected) = each(
+    (`a like "%-0"`, "a.position in ({even.join(", ")})"),
+    ("a >= '{300.zero_pad(28)}'", "not (a.position in ({low.join(", ")}))"),
+    (
+      "a like '%-0' and b contains '999'",
+      "a.position in ({even.join(", ")}) and b.position in (999)",
+    ),
+  )
+
+  expect Question.read(Predicate(predicate), wards(["a", "b"])).text == expected
+}
+
+test "a key has room for any three conditions on categories, but maybe not for four" {
+  names = List.filled_by(4, at => "{"n".repeat(63)}{at}")
+  conditions = names.map(name => "{name} like '%-0'")
+  expect Question.read(Predicate(conditions[..3].join(" and ")), wards(names)).text.size > 7_000
+  expect Question.read(Predicate(conditions.join(" and ")), wards(names)) fails error.Error {
     status: 400,
     ..,
   }
