@@ -21,6 +21,9 @@ pub type Ledger {
   // By the table's version and the key's text. Those of old versions stay, as the record of what
   // was spent. It's private because its keys would give the version away.
   answers: store.Table<(Int, Text), Answer> = store.Table(),
+
+  // By analyst, the room that their answers take. An index would hold a second copy of every key.
+  room_used: store.Table<Text, Size> = store.Table(),
 }
 
 pub Ledger is store.Tables
@@ -40,6 +43,28 @@ pub fn Ledger.set_limit(edit self, analyst: Str, limit: Amount) -> Budget? {
   budget = Budget { limit, spent }
   @budgets.put(analyst, budget)
   budget
+}
+
+// The bytes of answers that an analyst may store. The request that reaches this is their last.
+const max_room = 16_000_000
+
+// About how much memory an answer takes.
+fn room_for(key: Str) -> Int { key.size + 100 }
+
+fn Ledger.room_used_by(self, analyst: Str) -> Size { @room_used.get(analyst) else 0 }
+
+// True of data from a release that had no limit on room, until `measure_room` has run.
+pub fn Ledger.is_unmeasured(self) -> Bool { @room_used.size() == 0 and @answers.size() > 0 }
+
+pub fn Ledger.measure_room(edit self) {
+  require @is_unmeasured()
+
+  var used = Map<Text, Size>()
+  for row in @answers.all() {
+    used.get_or_insert(row.value().paid_by, 0) += room_for(row.key().1)
+  }
+
+  for analyst, bytes in used { @room_used.put(analyst, bytes) }
 }
 
 // The answer that's stored for a key at a version, for claims.
@@ -117,8 +142,13 @@ pub fn Ledger.answer(edit self, analyst: Str, exact: Exact) -> Outcome {
   budget = @budget_of(analyst)
   answer = Answer { count: exact.with_noise(), epsilon: exact.epsilon, paid_by: analyst }
   @budgets.put(analyst, Budget { ..budget, spent: budget.spent + exact.epsilon })
-  @answers.insert((exact.version.number(), exact.key), answer)
+  @add(exact, answer)
   :fresh(answer)
+}
+
+fn Ledger.add(edit self, exact: Exact, answer: Answer) {
+  @answers.insert((exact.version.number(), exact.key), answer)
+  @room_used.put(answer.paid_by, @room_used_by(answer.paid_by) + room_for(exact.key))
 }
 
 // Like `settled`, for each cell of a breakdown. Returns none if any of them needs a count.
@@ -267,7 +297,7 @@ fn Ledger.answer_prepaid(edit self, analyst: Str, exact: Exact) -> Outcome {
     shares_charge: true,
   }
 
-  @answers.insert((exact.version.number(), exact.key), answer)
+  @add(exact, answer)
   :fresh(answer)
 }
 
@@ -279,7 +309,7 @@ pub fn Ledger.keeps_answers(self, before: Ledger) -> Bool {
 // True if each analyst's spending has moved by the cost of the answers that they've added since.
 pub fn Ledger.spending_adds_up(self, before: Ledger) -> Bool {
   // A new table won't compile until it's listed here.
-  Ledger { budgets, answers } = self
+  Ledger { budgets, answers, room_used: _ } = self
   answers.totals_match(
     before.answers,
     key: answer => answer.paid_by,
@@ -296,5 +326,14 @@ pub fn Ledger.charges_one_epsilon(self, before: Ledger) -> Bool {
     answer = now else return true
     @budget_of(answer.paid_by).spent.units
       == before.budget_of(answer.paid_by).spent.units + answer.epsilon.units
+  })
+}
+
+// True if whoever has added any answers since `before` had room left, and now has less.
+pub fn Ledger.stays_within_room(self, before: Ledger) -> Bool {
+  @answers.all_changes(before.answers, (_, _, now) => {
+    answer = now else return true
+    used = before.room_used_by(answer.paid_by)
+    used < max_room and used < @room_used_by(answer.paid_by)
   })
 }

@@ -4,17 +4,21 @@ import ./state { State, owner_role }
 
 const answer = Answer { count: 7, epsilon: 0.1, paid_by: "ann" }
 
-fn Ledger.add_answer(edit self, key: Str) { @answers.put((1, key), answer) }
+fn Ledger.add_answer(edit self, key: Str, added: Answer = answer) {
+  @answers.put((1, key), added)
+  @room_used.put(added.paid_by, @room_used_by(added.paid_by) + room_for(key))
+}
 
 fn Ledger.set_spent(edit self, analyst: Str, spent: Amount) {
   @budgets.put(analyst, Budget { limit: 1, spent })
 }
 
 // Returns whether the rules let even the owner make this edit, once Ann has paid for one answer.
-fn is_allowed(make_edit: fn(edit Ledger)) -> Bool {
+fn is_allowed(room_used: Size = 104, make_edit: fn(edit Ledger)) -> Bool {
   var before = State {}
   before.ledger.add_answer("true")
   before.ledger.set_spent("ann", 0.1)
+  before.ledger.room_used.put("ann", room_used)
   var after = copy before, tx = saved_state.fake_tx("olive", Moment.epoch(), owner_role)
   make_edit(edit after.ledger)
   saved_state.run_rules(before, after, edit tx)
@@ -47,8 +51,8 @@ test "a change's new answers cost one epsilon" {
   (first, second) = (each(answer, sharing), each(answer, sharing))
   spent: Amount = each(0.1, 0.2, 0.3)
   expect is_allowed(ledger => {
-    ledger.answers.put((1, "age = 1"), first)
-    ledger.answers.put((1, "age = 2"), second)
+    ledger.add_answer("age = 1", first)
+    ledger.add_answer("age = 2", second)
     ledger.set_spent("ann", spent)
   }) == (first != second and spent == 0.2)
 }
@@ -57,7 +61,26 @@ test "an answer can't share another analyst's charge, or one for another epsilon
   freeloader = each(Answer { ..sharing, paid_by: "bo" }, Answer { ..sharing, epsilon: 10 })
   expect not is_allowed(ledger => {
     ledger.add_answer("age = 1")
-    ledger.answers.put((1, "age = 2"), freeloader)
+    ledger.add_answer("age = 2", freeloader)
     ledger.set_spent("ann", 0.2)
   })
+}
+
+test "only an analyst who has room left stores an answer, and it uses some of that room" {
+  (room_used, is_measured) = (each(15_999_999, 16_000_000), each(true, false))
+  expect is_allowed(room_used, ledger => {
+    if is_measured { ledger.add_answer("false") } else { ledger.answers.put((1, "false"), answer) }
+    ledger.set_spent("ann", 0.2)
+  }) == (room_used < 16_000_000 and is_measured)
+}
+
+test "an earlier release's answers count toward the room of whoever paid, whatever their version" {
+  var ledger = Ledger()
+  expect not ledger.is_unmeasured()
+  ledger.answers.put((1, "true"), answer)
+  ledger.answers.put((2, "age = 1"), sharing)
+  ledger.answers.put((2, "false"), Answer { ..answer, paid_by: "bo" })
+  ledger.measure_room()
+  expect ledger.room_used.all().to_list() == [("ann", 211), ("bo", 105)]
+  expect not ledger.is_unmeasured()
 }

@@ -99,6 +99,7 @@ fn main() {
   http_config.validate(host)
   with saved_state.Store = database.open() {
     accounts.appoint_owner()
+    analysts.measure_old_answers()
     cores.each(config.core_count(port), _ => {
       http.serve(host, port, http_config, sign_in, errors, add_routes, store: database.upkeep())
     })

@@ -53,5 +53,9 @@ pub State is saved_state.Stored {
     one_epsilon = ledger.charges_one_epsilon(before.ledger)
     kept_one_epsilon = tx.keeps_rule("a change's new answers cost one epsilon", one_epsilon)
     proved require kept_one_epsilon
+
+    within_room = ledger.stays_within_room(before.ledger)
+    kept_room = tx.keeps_rule("only an analyst who has room left stores an answer", within_room)
+    proved require kept_room
   }
 }
