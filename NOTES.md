@@ -1,10 +1,8 @@
 # Notes
 
 ## Open questions
-- Is it enough that `min_size` goes by a cell's noisy count? The ticket says to omit a cell with "fewer people
-  in it", but going by the exact count would break rule 6: repeats are free, so anyone could vary `min_size`
-  until a cell vanished, and have its exact count. So a cell that's shown may really have fewer people than
-  `min_size`, or none, and one that's omitted may have more. A journal's rule about true sizes isn't met by it.
+- Should the owner be able to give an analyst more room? Answers are never removed, so those to old versions
+  of the table count toward the 16 MB too, and an analyst who has reached it needs a new name to go on.
 
 ## Rules that must always hold
 1. Rephrasing a question doesn't make it new. Predicates that select the same possible rows have one
@@ -22,6 +20,7 @@
 8. No possible row is in two cells that share a charge.
 9. The cells that I'm shown and `omitted` add up to the number of cells that I'd get without `min_size`.
    Without it, a reply has every cell and no `omitted`.
+10. What another analyst stores never takes away an answer that I've paid for.
 
 ## Other rules
 - Each analyst has a budget, and the first to ask a question pays for it. Answers are shared by all.
@@ -30,8 +29,8 @@
   `age > 60 or smoker` gets 400.
 - A new answer is sent as soon as it's saved, and not after a fixed time, so its time depends on the rows.
 - A change to the table takes effect at once, so analysts can tell when there's been one.
-- Only an analyst's budget limits how much they store. Answers stay in memory for good, and once it's
-  full, everyone's new questions get 507.
+- An answer takes the room of the analyst who paid for it, even if an earlier release stored it. The request that
+  reaches their limit is answered whole. Someone who lacks both budget and room gets 402.
 - A backup may be restored, and nothing notices. Rules 3 and 5 then hold only of what the backup has: later
   questions draw fresh noise, and their cost is given back.
 - Equivalence goes by the columns' declared ranges and values, and never by the rows. With ages up to

@@ -107,9 +107,9 @@ epsilon of 0.1, about one empty cell in five passes a `min_size` of 10, and at a
   each one counts the changes exactly. Change rows in batches.
 - **Restoring a backup leaks.** It forgets later answers and charges, so those questions draw fresh noise, which
   can be averaged with the old, and their cost is given back.
-- **Budgets are what limits memory.** Answers stay in memory for good. One charge can store 2,000 answers and
-  1 MB of keys, which takes about 1.5 MB. So at an epsilon of 0.001, a budget of 1 can fill 1.5 GB. Once
-  memory is full, everyone's new questions get 507.
+- **Each analyst may store 16 MB of answers.** That's 16,000,000 bytes, where an answer counts as its key and 100
+  more, so about 110,000 short ones. Answers stay in memory for good, and those to old versions count too. At the
+  limit, that analyst's new questions and breakdowns get 507 `over_quota` and cost nothing. Repeats are still answered.
 
 ### Changing the owner
 There's one owner, who is whoever `OWNER_NAME` last named. To hand the table over, or if the password is lost

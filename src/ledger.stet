@@ -76,23 +76,42 @@ pub spec fn spent_by(ledger: Ledger, analyst: Str) -> Int {
   ledger.budgets.row(analyst)?.spent.units else 0
 }
 
-pub spec fn can_pay(ledger: Ledger, analyst: Str, cost: Cost) -> Bool {
+spec fn can_pay(ledger: Ledger, analyst: Str, cost: Cost) -> Bool {
   ledger.budgets.row(analyst) is some(budget)
     and budget.spent.units + cost.units <= budget.limit.units
 }
 
-pub type Outcome = fresh(Answer) | repeated(Answer) | refused
+pub spec fn room_of(ledger: Ledger, analyst: Str) -> Int { ledger.room_used.row(analyst) else 0 }
 
-// The outcome of a question that needs no count, because it's been answered or can't be paid for.
-// Returns none for a new question that `analyst` can afford.
+// True if `analyst` has both the budget and the room for a new answer.
+pub spec fn may_add(ledger: Ledger, analyst: Str, cost: Cost) -> Bool {
+  can_pay(ledger, analyst, cost) and room_of(ledger, analyst) < 16_000_000
+}
+
+pub type Lack = budget | room
+
+// Why an analyst who may not add an answer is refused.
+pub spec fn lack_of(ledger: Ledger, analyst: Str, cost: Cost) -> Lack {
+  if can_pay(ledger, analyst, cost) { :room } else { :budget }
+}
+
+pub type Outcome = fresh(Answer) | repeated(Answer) | refused(Lack)
+
+// The outcome of a question that needs no count, because it's been answered or is refused. Returns
+// none for a new question that `analyst` has the budget and the room for.
 pub fn Ledger.settled(self, analyst: Str, version: Version, key: Str, cost: Cost) -> Outcome? {
   claim match @answers.row((version.number(), key)) {
     some(stored) => result == some(:repeated(stored))
-    none => if can_pay(self, analyst, cost) { result is none } else { result is some(:refused) }
+    none => if may_add(self, analyst, cost) {
+      result is none
+    } else {
+      result == some(:refused(lack_of(self, analyst, cost)))
+    }
   }
 
   if @answers.get((version.number(), key)) is some(answer) { return :repeated(answer) }
-  if @budget_of(analyst).remaining() < cost { :refused } else { none }
+  if @budget_of(analyst).remaining() < cost { return :refused(:budget) }
+  if @room_used_by(analyst) >= max_room { :refused(:room) } else { none }
 }
 
 // Answers the question that `exact` was counted for. A new answer is drawn, stored and charged for
@@ -100,14 +119,14 @@ pub fn Ledger.settled(self, analyst: Str, version: Version, key: Str, cost: Cost
 pub fn Ledger.answer(edit self, analyst: Str, exact: Exact) -> Outcome {
   spec place = (exact.version.number(), exact.key)
 
-  // A repeat gets the stored answer, whatever is left of the budget. A new question is answered
-  // exactly when its cost is available.
+  // A repeat gets the stored answer, whatever is left of the budget or the room. A new question is
+  // answered exactly when its cost is available and there's room.
   claim match (old @answers).row(place) {
     some(stored) => result == :repeated(stored)
-    none => if can_pay(old self, analyst, exact.epsilon) {
+    none => if may_add(old self, analyst, exact.epsilon) {
       result is :fresh(_)
     } else {
-      result is :refused
+      result == :refused(lack_of(old self, analyst, exact.epsilon))
     }
   }
 
@@ -119,6 +138,8 @@ pub fn Ledger.answer(edit self, analyst: Str, exact: Exact) -> Outcome {
       and @answers.differs_only_at(old @answers, place)
       and spent_by(self, analyst) == spent_by(old self, analyst) + exact.epsilon.units
       and @budgets.differs_only_at(old @budgets, analyst)
+      and room_of(self, analyst) == room_of(old self, analyst) + exact.key.size + 100
+      and @room_used.differs_only_at(old @room_used, analyst)
   } else {
     identical(self, old self)
   }
@@ -160,13 +181,13 @@ pub fn Ledger.cells_settled(
   cost: Cost,
 ) -> List<Outcome>? {
   claim (result is none)
-    == (can_pay(self, analyst, cost)
+    == (may_add(self, analyst, cost)
       and any cell in breakdown.cells { @stored(version, cell.question.text) is none })
   claim if result is some(outcomes) {
     outcomes.size == breakdown.cells.size and every at in 0..outcomes.size {
       match @stored(version, breakdown.cells[at].question.text) {
         some(stored) => outcomes[at] == :repeated(stored)
-        none => outcomes[at] is :refused
+        none => outcomes[at] == :refused(lack_of(self, analyst, cost))
       }
     }
   }
@@ -194,7 +215,7 @@ spec fn is_drawn(outcome: Outcome, exact: Exact) -> Bool {
   }
 }
 
-// A stored cell is repeated. A new one that the analyst can pay for is stored as it's returned.
+// A stored cell is repeated. A new one that the analyst may add is stored as it's returned.
 spec fn is_outcome(
   outcome: Outcome,
   exact: Exact,
@@ -205,12 +226,12 @@ spec fn is_outcome(
   match before.stored(exact.version, exact.key) {
     some(stored) =>
       outcome == :repeated(stored) and after.stored(exact.version, exact.key) == stored
-    none => if can_pay(before, analyst, exact.epsilon) {
+    none => if may_add(before, analyst, exact.epsilon) {
       outcome is :fresh(answer)
         and after.stored(exact.version, exact.key) == answer
         and answer.epsilon == exact.epsilon
     } else {
-      outcome is :refused
+      outcome == :refused(lack_of(before, analyst, exact.epsilon))
     }
   }
 }
@@ -228,9 +249,9 @@ spec fn only_adds(before: Ledger, after: Ledger, analyst: Str, tally: Tally) -> 
 }
 
 // Answers each cell of a breakdown. The first new one is charged for, and the others share that
-// charge. If the analyst can't pay it, every new cell is refused.
+// charge. If the analyst can't pay it, or has no room left, every new cell is refused.
 pub fn Ledger.answer_cells(edit self, analyst: Str, tally: Tally) -> List<Outcome> {
-  spec is_paid = has_new(old self, tally.cells) and can_pay(old self, analyst, tally.epsilon)
+  spec is_paid = has_new(old self, tally.cells) and may_add(old self, analyst, tally.epsilon)
 
   claim result.size == tally.cells.size and every at in 0..result.size {
     is_outcome(result[at], tally.cells[at], analyst, old self, self)
@@ -241,6 +262,8 @@ pub fn Ledger.answer_cells(edit self, analyst: Str, tally: Tally) -> List<Outcom
     spent_by(self, analyst) == spent_by(old self, analyst) + tally.epsilon.units
       and @budgets.differs_only_at(old @budgets, analyst)
       and only_adds(old self, self, analyst, tally)
+      and room_of(self, analyst) > room_of(old self, analyst)
+      and @room_used.differs_only_at(old @room_used, analyst)
   } else {
     identical(self, old self)
   }
@@ -252,7 +275,7 @@ pub fn Ledger.answer_cells(edit self, analyst: Str, tally: Tally) -> List<Outcom
   var outcomes = List<Outcome>(), has_paid = false
   for done, exact in tally.cells {
     invariant has_paid
-      == (has_new(old self, tally.cells[..done]) and can_pay(old self, analyst, tally.epsilon))
+      == (has_new(old self, tally.cells[..done]) and may_add(old self, analyst, tally.epsilon))
     invariant outcomes.size == done and every at in 0..done {
       is_outcome(outcomes[at], tally.cells[at], analyst, old self, self)
     }
@@ -265,6 +288,8 @@ pub fn Ledger.answer_cells(edit self, analyst: Str, tally: Tally) -> List<Outcom
       spent_by(self, analyst) == spent_by(old self, analyst) + tally.epsilon.units
         and @budgets.differs_only_at(old @budgets, analyst)
         and only_adds(old self, self, analyst, tally)
+        and room_of(self, analyst) > room_of(old self, analyst)
+        and @room_used.differs_only_at(old @room_used, analyst)
     } else {
       identical(self, old self)
     }

@@ -1238,6 +1238,55 @@ test "a key that has room to name its values still does" with scenarios {
   })
 }
 
+// Each of its 100 cells has a key of 7,900 bytes, so twenty of these take just the room that an
+// analyst has.
+fn bulky_breakdown(number: Int) -> Text {
+  listed = List.filled_by(984, at => "{100_000 + 2_000 * number + 2 * at}")
+  predicate = json.quote("n in ({listed.join(", ")}, 1000000)")
+  with_field(`{"by":[{"column":"age"}]}`, "predicate", predicate)
+}
+
+fn define_bulky(owner: TestClient, max_n: Int) {
+  columns = [("age", 100, 199), ("n", 0, max_n)].map(((name, min, max)) => {
+    json.object().put("type", "integer").put("name", name).put("min", min).put("max", max).finish()
+  })
+
+  expect owner.put("/table", "\{\"epsilon\":1,\"columns\":[{columns.join(",")}]}").status() == 200
+}
+
+test "an analyst who has used their room gets only repeats, and takes none from others"
+    with scenarios {
+  with_server(() => {
+    owner = log_in_owner()
+    define_bulky(owner, 9_999_999)
+    (ann, bo) = (add_analyst(owner, "ann", "99"), add_analyst(owner, "bo", "9"))
+    first = break_down(ann, bulky_breakdown(0))
+    expect first.text_at("cells.0.key").size == 7_900
+    for number in 1..19 {
+      expect break_down(ann, bulky_breakdown(number)).status() == 200
+    }
+
+    // There's room for just one of these, and the others' rows aren't counted.
+    since = checkpoint()
+    raced = tasks.map_index(3, at => break_down(ann, bulky_breakdown(19 + at)).status())
+    expect raced.sorted() == [200, 507, 507]
+    expect refusal(ask(ann, "true")) == "507 over_quota" and times_counted(since) == 1
+
+    count = ask(bo, "true").int_at("count")
+    power_loss()
+    start([])
+    expect ask(ann, "true").int_at("count") == count
+    expect counts_in(break_down(ann, bulky_breakdown(0))) == counts_in(first)
+    expect refusal(break_down(ann, by_age)) == "507 over_quota"
+
+    // Answers to an old version still take their room.
+    define_bulky(owner, 9_999_998)
+    expect refusal(ask(ann, "true")) == "507 over_quota" and spent(ann) == "20.000"
+    _ = owner.put("/analysts/ann", `{"budget":20}`)
+    expect refusal(ask(ann, "true")) == "402 over_budget"
+  })
+}
+
 // In one world, the owner adds a patient of 70. In the other they add that one and then forty
 // children, one at a time. So the size and the version differ, as do most counts, but none that
 // leaves out the children.

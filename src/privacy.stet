@@ -3,6 +3,7 @@
 import error
 import server/http { Response }
 import ./breakdowns { AskedBreakdown, Breakdown }
+import ./ledger { room_of }
 import ./questions { Predicate }
 import ./replies
 import ./state { State }
@@ -35,11 +36,12 @@ fn outcome_of(state: State, analyst: Str, call: Call) -> Outcome fails nothing {
   attempt(state, analyst, call) catch refusal { :refused(refusal) }
 }
 
-// All that an analyst may know: the definition, their own budget, and the noisy answers to the
-// current version. The rows, the version's number and everything else may differ.
+// All that an analyst may know: the definition, their own budget and room, and the noisy answers
+// to the current version. The rows, the version's number and everything else may differ.
 spec fn look_alike(a: State, b: State, analyst: Str) -> Bool {
   identical(a.dataset.definition, b.dataset.definition)
     and a.ledger.budgets.row(analyst) == b.ledger.budgets.row(analyst)
+    and room_of(a.ledger, analyst) == room_of(b.ledger, analyst)
     and every key: Text {
       a.ledger.stored(a.dataset.current_version(), key)
         == b.ledger.stored(b.dataset.current_version(), key)

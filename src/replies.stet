@@ -10,7 +10,7 @@ import ./columns { Definition }
 import ./counts { Exact, Tally }
 import ./dataset { Version }
 import ./epsilon { Amount, Cost }
-import ./ledger { Answer, Budget, Ledger, Outcome, can_pay, has_new, spent_by }
+import ./ledger { Answer, Budget, Lack, Ledger, Outcome, has_new, lack_of, may_add, spent_by }
 import ./noise
 import ./questions { Predicate, Question }
 import ./state { State }
@@ -30,8 +30,7 @@ pub fn question(state: State, predicate: Predicate) -> Question {
   Question.read(predicate, state.dataset.defined().columns)
 }
 
-// The reply to a question that needs no count. Returns none for a new one that `analyst` can
-// afford.
+// The reply to a question that needs no count. Returns none for a new one that `analyst` may add.
 pub fn settled(state: State, analyst: Str, key: Str) -> Response? {
   spec stored = state.ledger.stored(state.dataset.current_version(), key)
 
@@ -41,7 +40,7 @@ pub fn settled(state: State, analyst: Str, key: Str) -> Response? {
       some(answer) => succeeds
         and result is some(response)
         and shows(response, key, answer, true, state.ledger, analyst)
-      none => if can_pay(state.ledger, analyst, definition.epsilon) {
+      none => if may_add(state.ledger, analyst, definition.epsilon) {
         succeeds and result is none
       } else {
         fails
@@ -59,9 +58,10 @@ pub fn counted(edit ledger: Ledger, analyst: Str, exact: Exact) -> Response {
   spec is_repeat = (old ledger).stored(exact.version, exact.key) is not none
 
   // Neither the choice to refuse nor the refusal depends on the count.
-  claim fails == (not is_repeat and not can_pay(old ledger, analyst, exact.epsilon))
+  claim fails == (not is_repeat and not may_add(old ledger, analyst, exact.epsilon))
   claim if fails refusal {
-    identical(refusal, over_budget()) and noise.draw never called
+    identical(refusal, refusal_for(lack_of(old ledger, analyst, exact.epsilon)))
+      and noise.draw never called
   }
 
   // The reply is made from the stored answer and the analyst's budget, and from nothing else.
@@ -116,8 +116,15 @@ spec fn shows(
   }))
 }
 
-fn over_budget() -> error.Error {
-  error.new(402, "a new question costs more than is left of your budget", code: "over_budget")
+fn refusal_for(lack: Lack) -> error.Error {
+  match lack {
+    :budget =>
+      error.new(402, "a new question costs more than is left of your budget", code: "over_budget")
+    :room => error.with_client_message(
+      error.new(507, code: "over_quota"),
+      "you have stored as many answers as one analyst may",
+    )
+  }
 }
 
 // The answer, and whether it's a repeat.
@@ -125,7 +132,7 @@ fn granted(outcome: Outcome) -> (Answer, Bool) {
   match outcome {
     :fresh(drawn) => (drawn, false)
     :repeated(stored) => (stored, true)
-    :refused => fail over_budget()
+    :refused(lack) => fail refusal_for(lack)
   }
 }
 
@@ -151,7 +158,7 @@ pub fn breakdown(state: State, asked: AskedBreakdown) -> Frozen<Breakdown> {
 }
 
 // The reply to a breakdown that needs no count. Returns none for one with a new cell that `analyst`
-// can afford.
+// may add.
 pub fn cells_settled(state: State, analyst: Str, asked: Breakdown) -> Response? {
   spec current = state.dataset.current_version()
   spec is_stored = every cell in asked.cells {
@@ -163,7 +170,7 @@ pub fn cells_settled(state: State, analyst: Str, asked: Breakdown) -> Response? 
       succeeds
         and result is some(response)
         and shows_cells(response, asked, current, state.ledger, state.ledger, analyst)
-    } else if can_pay(state.ledger, analyst, definition.epsilon) {
+    } else if may_add(state.ledger, analyst, definition.epsilon) {
       succeeds and result is none
     } else {
       fails
@@ -179,9 +186,10 @@ pub fn cells_settled(state: State, analyst: Str, asked: Breakdown) -> Response? 
 pub fn cells_counted(edit ledger: Ledger, analyst: Str, tally: Tally) -> Response {
   // Neither the choice to refuse nor the refusal depends on the counts.
   claim fails
-    == (has_new(old ledger, tally.cells) and not can_pay(old ledger, analyst, tally.epsilon))
+    == (has_new(old ledger, tally.cells) and not may_add(old ledger, analyst, tally.epsilon))
   claim if fails refusal {
-    identical(refusal, over_budget()) and noise.draw never called
+    identical(refusal, refusal_for(lack_of(old ledger, analyst, tally.epsilon)))
+      and noise.draw never called
   }
 
   claim if succeeds {
@@ -274,8 +282,13 @@ fn omit_small(take whole: BreakdownResponse, min_size: MinSize?) -> BreakdownRes
 fn describe_cells(asked: Breakdown, outcomes: [Outcome], budget: Budget) -> BreakdownResponse {
   require outcomes.size == asked.cells.size
 
-  claim fails == outcomes.has(:refused)
-  claim if fails refusal { identical(refusal, over_budget()) }
+  claim fails == any outcome in outcomes { outcome is :refused(_) }
+  claim if fails refusal {
+    any outcome in outcomes {
+      outcome is :refused(lack) and identical(refusal, refusal_for(lack))
+    }
+  }
+
   claim if succeeds {
     result.remaining == budget.remaining()
       and result.omitted is none
