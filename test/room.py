@@ -1,5 +1,7 @@
 #!/usr/bin/env python3
 """Has analysts store all that they can on a server of 128 MB."""
+import itertools
+
 from served import OWNER, add_analyst, ask, break_down, call, load_wide_table, send, start
 
 MEMORY = "128M"
@@ -15,6 +17,12 @@ def long_breakdown(number):
 def long_predicate(number):
     first = 1_000_000 + 1_000 * number
     return {"predicate": " and ".join(f"n != {first + 2 * at}" for at in range(450))}
+
+
+def padded_predicate(number):
+    """Its key is nearly as long as one can be."""
+    first = 10**14 + 1_000 * number
+    return {"predicate": f"n in ({', '.join(str(first + 2 * at) for at in range(470))})"}
 
 
 def spent(key):
@@ -36,6 +44,30 @@ def assert_repeated(key, body, first):
     again = break_down(key, body)
     assert again["charged"] == 0
     assert again["cells"] == [cell | {"repeated": True} for cell in first["cells"]]
+
+
+def costly_breakdowns():
+    """Those that take the most memory to answer, with each kind of axis."""
+    bands = {"column": "n", "cuts": list(range(1, 2_000))}
+    narrow = " and ".join(f"c{n} <= 8" for n in range(98))
+    lists = [[f"n = {at}" for at in range(100)], [f"c0 = {at}" for at in range(10)], ["sick", "not sick"]]
+    return [
+        long_breakdown(9_999),
+        {"predicate": " and ".join(f"c{n} <= 7" for n in range(32)), "by": [bands]},
+        {"predicate": "c97 = 0", "by": [{"groups": groups} for groups in lists]},
+        {"by": [{"groups": [f"n = {at} and {narrow}" for at in range(100)]}]},
+        {"predicate": long_predicate(0)["predicate"], "by": [{"column": "c0"}, {"column": "c1"}]},
+    ]
+
+
+def fill_memory(owner):
+    """Adds analysts, who each store all that they can, until there's no room for one more's question."""
+    numbers = itertools.count(10_000)
+    for crowd in itertools.count():
+        key = add_analyst(owner, f"crowd{crowd}", 50)
+        store_until_refused(key, "/counts", (padded_predicate(next(numbers)) for _ in range(50_000)))
+        if spent(key) == 0:
+            return key
 
 
 server = start(STET_MEMORY=MEMORY)
@@ -61,5 +93,13 @@ try:
         assert ask(key, "sick").items() >= {"count": sick["count"], "charged": 0}.items()
     break_down(ann, too_many, 507)
     ask(ann, too_long["predicate"], 507)
+
+    # However much the others store, Bo keeps every answer that he has paid for.
+    paid = [(body, break_down(bo, body)) for body in costly_breakdowns()]
+    latest = fill_memory(owner)
+    store_until_refused(latest, "/breakdowns", map(long_breakdown, range(5_000, 5_100)))
+    for body, reply in paid:
+        assert_repeated(bo, body, reply)
+    assert ask(bo, "sick")["count"] == sick["count"]
 finally:
     server.kill()
