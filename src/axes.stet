@@ -4,11 +4,11 @@ import decimal { Unbounded }
 import error
 import json { Json }
 import ./columns { Column, Columns }
-import ./keys { Condition }
+import ./keys { Condition, passes }
 import ./meaning { could_hold }
 import ./predicates
 import ./questions { Predicate, Question }
-import ./values { Code, Span, Values }
+import ./values { Code, Span, Values, covers, every_code }
 
 // The most that a breakdown may have, before any are left out.
 pub const max_cells = 2_000
@@ -26,17 +26,15 @@ pub data AskedAxis {
 
 pub AskedAxis is Json { null_is_none = false }
 
-// What's needed to find a row's group without trying each group's whole key.
-type Search =
-  | bands(column: Size, cuts: List<Code>)
-  // Each group has, for each earlier one, a column in which the two allow no value in common.
-  | listed(separating: List<List<Size>>)
+// A group has just the conditions that narrow it. A whole key has one for every column, and 2,000
+// of those would take more memory than a full server has left for a repeat.
+pub data Group { text: Predicate, conditions: List<Condition> }
 
-pub type Axis { pub readonly groups: List<Question>, search: Search }
-  claim match @search {
-    :bands(column, cuts) => are_bands(@groups, column, cuts)
-    :listed(separating) => are_separated(@groups, separating)
-  }
+// With bands, a row's group can be found without trying each one.
+type Search = bands(column: Size, cuts: List<Code>) | listed
+
+pub type Axis { pub readonly groups: List<Group>, search: Search }
+  claim if @search is :bands(column, cuts) { are_bands(@groups, column, cuts) }
 
 // True if `code` is in the band at this position. Each cut is the lowest code of a band, and
 // there's one more band below the first.
@@ -52,57 +50,47 @@ spec fn are_rising(cuts: [Code]) -> Bool {
   }
 }
 
-spec fn are_bands(groups: [Question], column: Size, cuts: [Code]) -> Bool {
-  are_rising(cuts) and every at in 0..groups.size {
-    every row: [Int] {
-      if groups[at].key.selects(row) { column < row.size and is_in_band(row[column], cuts, at) }
-    }
+spec fn are_bands(groups: [Group], column: Size, cuts: [Code]) -> Bool {
+  are_rising(cuts)
+    and groups.size == cuts.size + 1
+    and every at in 0..groups.size { is_band(groups[at].conditions, column, cuts, at) }
+}
+
+spec fn is_band(conditions: [Condition], column: Size, cuts: [Code], at: Int) -> Bool {
+  conditions.size == 1 and conditions[0].column == column and every code: Code {
+    covers(conditions[0].allowed.spans, code) == is_in_band(code, cuts, at)
   }
 }
 
-spec fn are_separated(groups: [Question], separating: [List<Size>]) -> Bool {
-  separating.size == groups.size and every later in 0..groups.size {
-    separating[later].size == later and every earlier in 0..later {
-      groups[later].key.is_separated_by(groups[earlier].key, separating[later][earlier])
+// True if `row` passes at most one of the groups.
+pub spec fn Axis.separates(self, row: [Int]) -> Bool {
+  every later in 0..@groups.size {
+    every earlier in 0..later {
+      not (passes(row, @groups[earlier].conditions) and passes(row, @groups[later].conditions))
     }
   }
 }
 
 pub spec fn Axis.suits(self, columns: [Column]) -> Bool {
-  every group in @groups { group.key.allowed.size == columns.size }
-}
-
-pub proof fn no_row_is_in_two_groups(axis: Axis, row: [Int]) {
-  claim every later in 0..axis.groups.size {
-    every earlier in 0..later {
-      not (axis.groups[earlier].key.selects(row) and axis.groups[later].key.selects(row))
+  (every group in @groups {
+    every condition in group.conditions { condition.column < columns.size }
+  })
+    and every row: [Int] {
+      if could_hold(columns, row) { @separates(row) }
     }
-  }
 }
 
-// The position of the only group that `row` could pass. It may pass none.
-pub fn Axis.candidate(self, row: [Code]) -> Size {
-  claim every at in 0..@groups.size {
-    if @groups[at].key.selects(row) { result == at }
+// The position of a group that `row` passes, or the number of groups if it passes none.
+pub fn Axis.group_of(self, row: [Code]) -> Size {
+  claim if result < @groups.size {
+    passes(row, @groups[result].conditions)
+  } else {
+    result == @groups.size and every group in @groups { not passes(row, group.conditions) }
   }
 
   match @search {
     :bands(column, cuts) => cuts.partition_point(cut => cut <= row[column])
-    :listed(separating) => {
-      // One value is enough to rule out either the candidate so far or the next group.
-      var candidate: Size = 0
-      for next in 1..@groups.size {
-        // Once the row's own group is the candidate, no later one replaces it.
-        invariant candidate < next and every at in 0..min(next, @groups.size) {
-          if @groups[at].key.selects(row) { candidate == at }
-        }
-
-        column = separating[next][candidate]
-        if @groups[next].key.allowed[column].has(row[column]) { candidate = next }
-      }
-
-      candidate
-    }
+    :listed => @groups.find_where(group => keys.all_pass(row, group.conditions)) else @groups.size
   }
 }
 
@@ -168,19 +156,16 @@ fn of_bands(column: Size, cuts: [Code], columns: Columns) -> Axis {
   proved require column < columns.size and are_rising(cuts)
 
   claim result.suits(columns)
-  claim result.groups.size == cuts.size + 1 and every at in 0..result.groups.size {
-    every row: [Int] {
-      result.groups[at].key.selects(row)
-        == (could_hold(columns, row) and is_in_band(row[column], cuts, at))
-    }
-  }
+  claim are_bands(result.groups, column, cuts)
 
   domains = predicates.domains_of(columns)
   groups = List.filled_by(cuts.size + 1, at => {
-    low = if at == 0 { domains[column].low } else { cuts[at - 1] }
-    high = if at == cuts.size { domains[column].high } else { cuts[at] - 1 }
+    low = if at == 0 { every_code.low } else { cuts[at - 1] }
+    high = if at == cuts.size { every_code.high } else { cuts[at] - 1 }
     band = Condition { column, allowed: Values.of([Span { low, high }]) }
-    Question.of(keys.canonicalize([band], domains), columns) else panic("a band's key is short")
+    question =
+      Question.of(keys.canonicalize([band], domains), columns) else panic("a band's key is short")
+    Group { text: question.text, conditions: [band] }
   })
 
   Axis { groups, search: :bands(column, cuts) }
@@ -190,7 +175,8 @@ fn of_predicates(listed: [Predicate], number: Int, columns: Columns) -> Axis {
   claim if succeeds { result.suits(columns) }
   claim if succeeds {
     result.groups.size == listed.size and every at in 0..listed.size {
-      Question.read(listed[at], columns) returns group and group == result.groups[at]
+      Question.read(listed[at], columns) returns question
+        and stands_for(result.groups[at], question, columns)
     }
   }
 
@@ -198,31 +184,37 @@ fn of_predicates(listed: [Predicate], number: Int, columns: Columns) -> Axis {
     fail invalid("axis {number} has to have 1 to 100 groups")
   }
 
-  groups = listed.map(predicate => Question.read(predicate, columns))
-  separating = List.filled_by(groups.size, later => separate_from_earlier(groups, later, number))
-  Axis { groups, search: :listed(separating) }
+  asked = listed.map(predicate => Question.read(predicate, columns))
+  check_disjoint(asked, number)
+  domains = predicates.domains_of(columns)
+  groups = asked.map(question => Group {
+    text: question.text,
+    conditions: question.key.restrictions(domains),
+  })
+
+  Axis { groups, search: :listed }
 }
 
-// For each group before `later`, a column that separates the two. Fails if one overlaps it.
-fn separate_from_earlier(groups: [Question], later: Size, number: Int) -> List<Size> {
-  require later < groups.size
+spec fn stands_for(group: Group, question: Question, columns: [Column]) -> Bool {
+  group.text == question.text and every row: [Int] {
+    if could_hold(columns, row) { passes(row, group.conditions) == question.key.selects(row) }
+  }
+}
 
-  claim if succeeds {
-    result.size == later and every earlier in 0..later {
-      groups[later].key.is_separated_by(groups[earlier].key, result[earlier])
+fn check_disjoint(groups: [Question], number: Int) {
+  claim fails == any later in 0..groups.size {
+    any earlier in 0..later {
+      any row: [Int] {
+        groups[later].key.selects(row) and groups[earlier].key.selects(row)
+      }
     }
   }
 
-  claim fails == any earlier in 0..later {
-    any row: [Int] {
-      groups[later].key.selects(row) and groups[earlier].key.selects(row)
+  for later, group in groups {
+    if groups[..later].find_where(other => group.key.meets(other.key)) is some(earlier) {
+      fail overlap(groups, earlier, later, number)
     }
   }
-
-  List.filled_by(later, earlier => {
-    groups[later].key.separating_column(groups[earlier].key)
-      else fail overlap(groups, earlier, later, number)
-  })
 }
 
 // An error's reason is logged, so the keys go beside it, for `overlap_message`.

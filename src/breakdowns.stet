@@ -4,7 +4,7 @@ import decimal { Unbounded }
 import json { Json }
 import ./axes { AskedAxis, Axis, invalid, max_cells }
 import ./columns { Columns }
-import ./keys { Key }
+import ./keys { Key, passes }
 import ./meaning { could_hold }
 import ./predicates
 import ./questions { Predicate, Question }
@@ -24,10 +24,12 @@ pub AskedBreakdown is Json { null_is_none = false }
 // The lowest noisy count that a reply shows. It has no say in which cells are answered.
 pub type MinSize = Int where 1 <= it <= 1_000_000_000
 
-// `picks` has the position of the cell's group in each axis.
-pub data Cell { picks: List<Size>, question: Question }
+// `picks` has the position of the cell's group in each axis. Only claims use `key`, since 2,000
+// keys would take more memory than a full server has left for a repeat.
+pub data Cell { picks: List<Size>, text: Predicate, key: ProofOnly<Key> }
 
 pub type Breakdown {
+  pub readonly predicate: Key,
   pub readonly axes: List<Axis>,
   pub readonly cells: List<Cell>,
   pub readonly min_size: MinSize?,
@@ -36,7 +38,14 @@ pub type Breakdown {
   claim are_disjoint(@cells) and have_own_texts(@cells)
   claim every at in 0..@cells.size {
     @positions.get(@cells[at].picks) == at and every row: [Int] {
-      if @cells[at].question.key.selects(row) { is_in_groups(row, @axes, @cells[at].picks) }
+      @cells[at].key.selects(row)
+        == (@predicate.selects(row) and is_in_groups(row, @axes, @cells[at].picks))
+    }
+  }
+  claim every picks, at in @positions { at < @cells.size and @cells[at].picks == picks }
+  claim every row: [Int] {
+    if @predicate.selects(row) {
+      every axis in @axes { axis.separates(row) }
     }
   }
 
@@ -45,7 +54,7 @@ spec fn are_disjoint(cells: [Cell]) -> Bool {
   every j in 0..cells.size {
     every i in 0..j {
       every row: [Int] {
-        not (cells[i].question.key.selects(row) and cells[j].question.key.selects(row))
+        not (cells[i].key.selects(row) and cells[j].key.selects(row))
       }
     }
   }
@@ -53,7 +62,7 @@ spec fn are_disjoint(cells: [Cell]) -> Bool {
 
 spec fn have_own_texts(cells: [Cell]) -> Bool {
   every j in 0..cells.size {
-    every i in 0..j { cells[i].question.text != cells[j].question.text }
+    every i in 0..j { cells[i].text != cells[j].text }
   }
 }
 
@@ -69,7 +78,8 @@ spec fn are_picks(picks: [Size], by: [Axis]) -> Bool {
 
 // True if `row` passes the group that's picked from each axis.
 spec fn is_in_groups(row: [Int], by: [Axis], picks: [Size]) -> Bool {
-  are_picks(picks, by) and every at in 0..by.size { by[at].groups[picks[at]].key.selects(row) }
+  are_picks(picks, by)
+    and every at in 0..by.size { passes(row, by[at].groups[picks[at]].conditions) }
 }
 
 // True if the cells are just the questions "the predicate and these groups" that a possible row
@@ -85,18 +95,17 @@ spec fn are_cells_of(cells: [Cell], predicate: Key, by: [Axis], columns: Columns
 }
 
 spec fn is_cell_of(cell: Cell, predicate: Key, by: [Axis], columns: Columns) -> Bool {
-  (any row: [Int] { cell.question.key.selects(row) }) and every row: [Int] {
-    cell.question.key.selects(row)
+  (any row: [Int] { cell.key.selects(row) }) and every row: [Int] {
+    cell.key.selects(row)
       == (could_hold(columns, row) and predicate.selects(row) and is_in_groups(row, by, cell.picks))
   }
 }
 
 // The position of the cell that `row` passes, if there is one.
 pub fn Breakdown.cell_of(self, row: [Code]) -> Size? {
-  claim every at in 0..@cells.size { (result == at) == @cells[at].question.key.selects(row) }
+  claim every at in 0..@cells.size { (result == at) == @cells[at].key.selects(row) }
 
-  at = try @positions.get(@axes.map(axis => axis.candidate(row)))
-  if @cells[at].question.key.matches(row) { at } else { none }
+  if @predicate.matches(row) { @positions.get(@axes.map(axis => axis.group_of(row))) } else { none }
 }
 
 // Fails with 400 if the breakdown isn't valid for these columns.
@@ -132,7 +141,7 @@ pub fn Breakdown.read(asked: AskedBreakdown, columns: Columns) -> Breakdown {
     positions[cell.picks] = at
   }
 
-  Breakdown { axes: by, cells, min_size, positions }
+  Breakdown { predicate: predicate.key, axes: by, cells, min_size, positions }
 }
 
 fn read_min_size(written: json.Number) -> MinSize {
@@ -160,8 +169,7 @@ fn cells_of(predicate: Key, by: [Axis], columns: Columns) -> List<Cell> {
     }
 
     invariant every cell in cells {
-      predicates.read_key(cell.question.text, columns) returns read_back
-        and read_back == cell.question.key
+      predicates.read_key(cell.text, columns) returns read_back and read_back == cell.key
     }
 
     invariant every earlier in every_pick[..done] {
@@ -184,14 +192,12 @@ fn cells_of(predicate: Key, by: [Axis], columns: Columns) -> List<Cell> {
     }
 
     prove every cell in cells {
-      every row: [Int] {
-        not (cell.question.key.selects(row) and question.key.selects(row))
-      }
+      every row: [Int] { not (cell.key.selects(row) and question.key.selects(row)) }
     } by {
       picks_follow_from_row(by, cell.picks, picks)
     }
 
-    cells.push(Cell { picks, question })
+    cells.push(Cell { picks, text: question.text, key: proof_only(question.key) })
   }
 
   cells
@@ -255,13 +261,13 @@ fn cell_key(predicate: Key, by: [Axis], picks: [Size], columns: Columns) -> Key 
   for at, axis in by {
     invariant every row: [Int] {
       if row.size == columns.size {
-        keys.passes(row, conditions)
+        passes(row, conditions)
           == (predicate.selects(row)
-            and every done in 0..at { by[done].groups[picks[done]].key.selects(row) })
+            and every done in 0..at { passes(row, by[done].groups[picks[done]].conditions) })
       }
     }
 
-    conditions.append(axis.groups[picks[at]].key.conditions())
+    conditions.extend(axis.groups[picks[at]].conditions)
   }
 
   keys.canonicalize(conditions, predicates.domains_of(columns))
@@ -272,9 +278,12 @@ pub fn group_texts(by: [Axis], picks: [Size]) -> List<Predicate> {
   List.filled_by(by.size, at => by[at].groups[picks[at]].text)
 }
 
-// A row is in at most one group of each axis.
 proof fn picks_follow_from_row(by: [Axis], a: List<Size>, b: List<Size>) {
   claim every row: [Int] {
-    if is_in_groups(row, by, a) and is_in_groups(row, by, b) { a == b }
+    if (every axis in by { axis.separates(row) })
+        and is_in_groups(row, by, a)
+        and is_in_groups(row, by, b) {
+      a == b
+    }
   }
 }

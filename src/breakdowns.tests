@@ -6,7 +6,7 @@ fn read(body: Str, columns: Columns) -> Breakdown {
 }
 
 fn keys_of(body: Str) -> List<Text> {
-  read(body, patients().columns).cells.map(cell => "{cell.question.text}")
+  read(body, patients().columns).cells.map(cell => "{cell.text}")
 }
 
 // Returns why it's a bad breakdown, or none if it's accepted.
@@ -110,14 +110,13 @@ test "the cells are the model's, each with the key that it has when it's asked a
   expected = small.cells()
   expect not small.overlaps() and breakdown.cells.size == expected.size
   for at, cell in breakdown.cells {
-    expect cell.question.text == text_of(:all(expected[at]))
+    expect cell.text == text_of(:all(expected[at]))
     expect group_texts(breakdown.axes, cell.picks)
       == expected[at][1..].map(group => Predicate(text_of(group)))
   }
 
-  for row in samples.small_rows() {
-    expect breakdown.cells.count(cell => cell.question.key.matches(row)) <= 1
-  }
+  cell_keys = breakdown.cells.map(cell => predicates.read_key(cell.text, samples.small().columns))
+  for row in samples.small_rows() { expect cell_keys.count(key => key.matches(row)) <= 1 }
 }
 
 type LabelCount = Int where 1 <= it <= 1_000
@@ -148,6 +147,6 @@ test "one condition is answered on any category, alone, as a predicate and as a 
   expected = ["not x", "x"]
     .map(other => Question.read(Predicate("{predicate} and {other}"), columns).text)
     .filter(text => text != "false")
-  expect under.cells.map(cell => cell.question.text) == expected
-  expect beside.cells.map(cell => cell.question.text) == expected
+  expect under.cells.map(cell => cell.text) == expected
+  expect beside.cells.map(cell => cell.text) == expected
 }

@@ -78,7 +78,7 @@ pub type Tally {
   pub readonly cells: List<Exact>,
 }
   claim @cells.size == @breakdown.cells.size and every at in 0..@cells.size {
-    @cells[at].key == @breakdown.cells[at].question.text
+    @cells[at].key == @breakdown.cells[at].text
       and @cells[at].version == @version
       and @cells[at].epsilon == @epsilon
   }
@@ -109,7 +109,7 @@ pub fn count_cells(request: Request, state: Frozen<State>, breakdown: Frozen<Bre
   }
 
   (version, epsilon) = (state.dataset.current_version(), state.dataset.defined().epsilon)
-  keys = breakdown.cells.map(cell => Text(cell.question.text))
+  keys = breakdown.cells.map(cell => Text(cell.text))
   rows = cached.any_answer(
     "exact_cells",
     forever,
@@ -117,7 +117,7 @@ pub fn count_cells(request: Request, state: Frozen<State>, breakdown: Frozen<Bre
     () => {
       claim if succeeds {
         result.size == breakdown.cells.size and every at in 0..result.size {
-          result[at] == state.dataset.selected(breakdown.cells[at].question.key)
+          result[at] == state.dataset.selected(breakdown.cells[at].key)
         }
       }
 

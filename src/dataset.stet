@@ -70,9 +70,9 @@ pub fn Dataset.count(self, key: Key) -> Size {
 // The count for each cell. It reads every row, but just once.
 pub fn Dataset.count_cells(self, breakdown: Breakdown) -> List<Size> {
   claim result.size == breakdown.cells.size
-  claim every at in 0..result.size { result[at] == @selected(breakdown.cells[at].question.key) }
+  claim every at in 0..result.size { result[at] == @selected(breakdown.cells[at].key) }
 
-  spec cell_keys = breakdown.cells.map(cell => cell.question.key)
+  spec cell_keys = breakdown.cells.map(cell => cell.key)
   var counts = List<Size>.filled(breakdown.cells.size, 0)
   spec var left = @rows.contents()
   for row in @rows.all() {

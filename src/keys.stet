@@ -90,6 +90,24 @@ pub fn Key.conditions(self) -> List<Condition> {
   List.filled_by(@allowed.size, column => Condition { column, allowed: @allowed[column] })
 }
 
+// Like `conditions`, without those that every possible row passes.
+pub fn Key.restrictions(self, domains: [Span]) -> List<Condition> {
+  require domains.size == @allowed.size
+
+  claim are_within(result, domains)
+  claim every row: [Int] {
+    if is_possible(row, domains) { passes(row, result) == @selects(row) }
+  }
+
+  @conditions().filter(one => not one.allowed.complement(domains[one.column]).spans.is_empty())
+}
+
+pub fn all_pass(row: [Code], conditions: [Condition]) -> Bool {
+  claim result == passes(row, conditions)
+
+  conditions.all(condition => condition.allowed.has(row[condition.column]))
+}
+
 pub fn Key.matches(self, row: [Code]) -> Bool {
   require row.size == @allowed.size
 
@@ -110,19 +128,11 @@ pub fn Key.is_impossible(self) -> Bool {
   @allowed.any(set => set.spans.is_empty())
 }
 
-// True if the two keys allow no value in common in `column`.
-pub spec fn Key.is_separated_by(self, other: Key, column: Int) -> Bool {
-  0 <= column < @allowed.size and column < other.allowed.size and every code: Int {
-    not (covers(@allowed[column].spans, code) and covers(other.allowed[column].spans, code))
-  }
-}
-
-// A column in which the two keys allow no value in common, or none if some row passes both.
-pub fn Key.separating_column(self, other: Key) -> Size? {
+// True if some row passes both keys.
+pub fn Key.meets(self, other: Key) -> Bool {
   require other.allowed.size == @allowed.size
 
-  claim if result is some(column) { @is_separated_by(other, column) }
-  claim (result is none) == any row: [Int] { @selects(row) and other.selects(row) }
+  claim result == any row: [Int] { @selects(row) and other.selects(row) }
 
   spec var shared: [Int] = []
   for column, set in @allowed {
@@ -131,11 +141,11 @@ pub fn Key.separating_column(self, other: Key) -> Size? {
       covers(@allowed[at].spans, shared[at]) and covers(other.allowed[at].spans, shared[at])
     }
 
-    if not set.meets(other.allowed[column]) { return column }
+    if not set.meets(other.allowed[column]) { return false }
     spec shared = shared + [values.common_code(set, other.allowed[column])]
   }
 
-  none
+  true
 }
 
 // Conditions for the predicate that joins `keys` by `or`. Returns none if the keys that select any

@@ -182,10 +182,10 @@ pub fn Ledger.cells_settled(
 ) -> List<Outcome>? {
   claim (result is none)
     == (may_add(self, analyst, cost)
-      and any cell in breakdown.cells { @stored(version, cell.question.text) is none })
+      and any cell in breakdown.cells { @stored(version, cell.text) is none })
   claim if result is some(outcomes) {
     outcomes.size == breakdown.cells.size and every at in 0..outcomes.size {
-      match @stored(version, breakdown.cells[at].question.text) {
+      match @stored(version, breakdown.cells[at].text) {
         some(stored) => outcomes[at] == :repeated(stored)
         none => outcomes[at] == :refused(lack_of(self, analyst, cost))
       }
@@ -194,7 +194,7 @@ pub fn Ledger.cells_settled(
 
   var outcomes = List<Outcome>()
   for cell in breakdown.cells {
-    outcomes.push(try @settled(analyst, version, cell.question.text, cost))
+    outcomes.push(try @settled(analyst, version, cell.text, cost))
   }
 
   outcomes

@@ -161,9 +161,7 @@ pub fn breakdown(state: State, asked: AskedBreakdown) -> Frozen<Breakdown> {
 // may add.
 pub fn cells_settled(state: State, analyst: Str, asked: Breakdown) -> Response? {
   spec current = state.dataset.current_version()
-  spec is_stored = every cell in asked.cells {
-    state.ledger.stored(current, cell.question.text) is not none
-  }
+  spec is_stored = every cell in asked.cells { state.ledger.stored(current, cell.text) is not none }
 
   claim if state.dataset.definition is some(definition) {
     if is_stored {
@@ -228,10 +226,9 @@ spec fn shows_cells(
       and body.remaining == after.budget_of(analyst).remaining()
       and body.cells.size == asked.cells.size
       and every at in 0..asked.cells.size {
-        after.stored(version, asked.cells[at].question.text) is some(answer)
+        after.stored(version, asked.cells[at].text) is some(answer)
           and shows_cell(body.cells[at], asked.axes, asked.cells[at], answer)
-          and body.cells[at].repeated
-            == (before.stored(version, asked.cells[at].question.text) is not none)
+          and body.cells[at].repeated == (before.stored(version, asked.cells[at].text) is not none)
       }
   }
 }
@@ -250,7 +247,7 @@ spec fn is_trimmed(sent: BreakdownResponse, whole: BreakdownResponse, min_size: 
 }
 
 spec fn shows_cell(shown: CellResponse, by: [Axis], cell: Cell, answer: Answer) -> Bool {
-  shown.key == cell.question.text
+  shown.key == cell.text
     and shown.count == answer.count
     and shown.epsilon == answer.epsilon
     and shown.groups.size == by.size
@@ -309,7 +306,7 @@ fn describe_cells(asked: Breakdown, outcomes: [Outcome], budget: Budget) -> Brea
     if not repeated { charged = answer.epsilon }
     cells.push(CellResponse {
       groups: group_texts(asked.axes, cell.picks),
-      key: cell.question.text,
+      key: cell.text,
       count: answer.count,
       epsilon: answer.epsilon,
       repeated,

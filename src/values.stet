@@ -8,6 +8,8 @@ pub type Code = Int where -1_000_000_000_000_000 <= it <= 1_000_000_000_000_000
 // The codes from `low` to `high`, including both.
 pub data Span { low: Code, high: Code } where low <= high
 
+pub const every_code = Span { low: -1_000_000_000_000_000, high: 1_000_000_000_000_000 }
+
 pub spec fn covers(spans: [Span], code: Int) -> Bool {
   any span in spans { span.low <= code <= span.high }
 }
