@@ -110,6 +110,9 @@ epsilon of 0.1, about one empty cell in five passes a `min_size` of 10, and at a
 - **Each analyst may store 16 MB of answers.** That's 16,000,000 bytes, where an answer counts as its key and 100
   more, so about 110,000 short ones. Answers stay in memory for good, and those to old versions count too. At the
   limit, that analyst's new questions and breakdowns get 507 `over_quota` and cost nothing. Repeats are still answered.
+- **Allow memory for the rows and for every analyst's 16 MB.** Once the server's data is within 10 MB of 70% of
+  its memory limit (`STET_MEMORY`), everyone's new questions get 507, so that the rest is left for repeats. Rows
+  can still fill that, and then a large repeat may get 500.
 
 ### Changing the owner
 There's one owner, who is whoever `OWNER_NAME` last named. To hand the table over, or if the password is lost

@@ -2,6 +2,7 @@
 import error
 import json { Json }
 import server/api_keys
+import server/config
 import server/http { Request, Response, SignedIn }
 import server/rules
 import server/saved_state
@@ -71,6 +72,14 @@ fn in_turn(caller: SignedIn<Text>, respond: fn() -> Response fails error.Error) 
     else fail error.new(429, "too many of your questions are waiting", code: "busy")
 }
 
+// The store would take answers until a request had under 2 MB to work in, and the largest repeats
+// need about 8 MB. So new answers stop sooner.
+fn check_memory() {
+  if not config.has_memory_for_growth(10_000_000) {
+    fail error.new(507, "the memory that's left is kept for repeats")
+  }
+}
+
 data Asked is Json { predicate: Predicate }
 
 fn ask(caller: SignedIn<Text>, request: Request, asked: Asked) -> Response {
@@ -121,6 +130,7 @@ fn answer(caller: SignedIn<Text>, request: Request, asked: Asked) -> Response {
   (analyst, seen) = (name_of(caller), database.state())
   question = request.compute(() => replies.question(seen, asked.predicate))
   if replies.settled(seen, analyst, question.text) is some(response) { return response }
+  check_memory()
 
   // Another analyst may answer it during the count, or the owner lower the budget, so the change
   // checks both again.
@@ -183,6 +193,7 @@ fn answer_breakdown(caller: SignedIn<Text>, request: Request, asked: AskedBreakd
   (analyst, seen) = (name_of(caller), database.state())
   breakdown = request.compute(() => replies.breakdown(seen, asked))
   if replies.cells_settled(seen, analyst, breakdown) is some(response) { return response }
+  check_memory()
 
   tally = counts.count_cells(request, seen, breakdown)
   author = rules.caller(caller).ignore_idempotency_key()

@@ -1,5 +1,6 @@
 // These tests run the real server on a simulated network, disk and clock.
 import json
+import runtime
 import tasks
 import uuid
 import server/access_test { Customer }
@@ -1284,6 +1285,20 @@ test "an analyst who has used their room gets only repeats, and takes none from 
     expect refusal(ask(ann, "true")) == "507 over_quota" and spent(ann) == "20.000"
     _ = owner.put("/analysts/ann", `{"budget":20}`)
     expect refusal(ask(ann, "true")) == "402 over_budget"
+  })
+}
+
+test "while memory is short, repeats are answered, and nothing new is counted or charged for"
+    with scenarios {
+  with_server(() => {
+    ann = add_analyst(set_up_six("10"), "ann", "100")
+    first = break_down(ann, by_region)
+    since = checkpoint()
+    runtime.simulate_memory_shortage(true)
+    expect refusal(ask(ann, "smoker")) == "507 full"
+    expect refusal(break_down(ann, by_smoker)) == "507 full"
+    expect counts_in(break_down(ann, by_region)) == counts_in(first)
+    expect times_counted(since) == 0 and spent(ann) == "10.000"
   })
 }
 
