@@ -1,0 +1,36 @@
+#!/usr/bin/env python3
+"""Has many analysts ask at once, on a million rows of 100 columns. The gate doesn't run this.
+
+Run it in an empty folder, with the built program's path in PROGRAM and a free port in PORT.
+"""
+import sys
+import time
+from concurrent.futures import ThreadPoolExecutor
+from pathlib import Path
+
+sys.path.append(str(Path(__file__).resolve().parent.parent / "test"))
+from served import OWNER, add_analyst, call, load_wide_table, send, start
+
+
+def send_together(keys, path, bodies):
+    """Each analyst sends one of the bodies, and has to be answered for one epsilon."""
+    began = time.monotonic()
+    with ThreadPoolExecutor(len(bodies)) as pool:
+        replies = list(pool.map(lambda key, body: send(key, "POST", path, body), keys, bodies))
+    refused = [(status, reply) for status, reply in replies if status != 200]
+    assert not refused, (len(refused), refused[0])
+    assert all(reply["charged"] == 0.001 for _, reply in replies)
+    print(f"{len(bodies)} to {path}: {time.monotonic() - began:.1f} s")
+
+
+server = start()
+try:
+    owner = call(None, "POST", "/login", OWNER)["token"]
+    load_wide_table(owner, 1_000_000, lambda n: True)
+    keys = [add_analyst(owner, f"analyst{n}", 1) for n in range(40)]
+
+    # This is case 2 of the ticket for five faults.
+    for sick, bounds in [("sick", range(12)), ("sick", range(100, 140)), ("not sick", range(100, 140))]:
+        send_together(keys, "/counts", [{"predicate": f"{sick} and n > {bound}"} for bound in bounds])
+finally:
+    server.kill()
