@@ -46,6 +46,7 @@
   version or the new one.
 - An analyst's questions and breakdowns take turns, whichever of their keys they use, so the rows aren't
   counted for one that they can't pay for. One that has waited 20 s gets 429.
+- Different analysts' counts share the cores, and a question or a breakdown may take 60 s in all.
 - Answers to old versions are kept as the record of what was spent, but aren't served.
 - `POST /counts` and `POST /breakdowns` ignore an `idempotency-key` header. A retry is a repeat, unless the
   table has changed.

@@ -32,5 +32,8 @@ try:
     # This is case 2 of the ticket for five faults.
     for sick, bounds in [("sick", range(12)), ("sick", range(100, 140)), ("not sick", range(100, 140))]:
         send_together(keys, "/counts", [{"predicate": f"{sick} and n > {bound}"} for bound in bounds])
+
+    by = [{"column": "c0"}, {"groups": [f"n = {at}" for at in range(100)]}]
+    send_together(keys, "/breakdowns", [{"predicate": f"c{1 + at} = 0", "by": by} for at in range(40)])
 finally:
     server.kill()

@@ -18,11 +18,16 @@ pub fn add_routes(edit router: http.Router<Text>) {
   // These take an analyst's key, and not the owner's session.
   router.with(http.Options { caller_kinds: ["team_key"] }, group => {
     group.read("GET /budget", show_budget)
-    group.write("POST /counts", ask)
 
-    // A breakdown may have 122 predicates of 8,000 bytes, and JSON may take six for each byte.
-    group.with(http.Options { max_body: 6_000_000, cpu: 2s }, large => {
-      large.write("POST /breakdowns", ask_breakdown)
+    // A count may take seconds. Without a time limit of its own, only a few on each core could go
+    // on past the limit on CPU time.
+    group.with(http.Options { time_limit: 60s }, counting => {
+      counting.write("POST /counts", ask)
+
+      // A breakdown may have 122 predicates of 8,000 bytes, and JSON may take six for each byte.
+      counting.with(http.Options { max_body: 6_000_000, cpu: 2s }, large => {
+        large.write("POST /breakdowns", ask_breakdown)
+      })
     })
   })
 
