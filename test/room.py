@@ -2,7 +2,7 @@
 """Has analysts store all that they can on a server of 128 MB."""
 import itertools
 
-from served import OWNER, add_analyst, ask, break_down, call, load_wide_table, send, start
+from served import OWNER, add_analyst, ask, break_down, call, load_wide_table, padded_predicate, send, start
 
 MEMORY = "128M"
 
@@ -17,12 +17,6 @@ def long_breakdown(number):
 def long_predicate(number):
     first = 1_000_000 + 1_000 * number
     return {"predicate": " and ".join(f"n != {first + 2 * at}" for at in range(450))}
-
-
-def padded_predicate(number):
-    """Its key is nearly as long as one can be."""
-    first = 10**14 + 1_000 * number
-    return {"predicate": f"n in ({', '.join(str(first + 2 * at) for at in range(470))})"}
 
 
 def spent(key):

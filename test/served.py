@@ -7,9 +7,9 @@ import subprocess
 OWNER = {"name": "olive", "password": "a long password"}
 
 
-def start(**more):
+def start(log=None, **more):
     settings = dict(os.environ, OWNER_NAME=OWNER["name"], OWNER_PASSWORD=OWNER["password"], **more)
-    server = subprocess.Popen([os.environ["PROGRAM"]], env=settings, stdout=subprocess.PIPE)
+    server = subprocess.Popen([os.environ["PROGRAM"]], env=settings, stdout=subprocess.PIPE, stderr=log)
     assert server.stdout.readline(), "the server didn't start"
     return server
 
@@ -62,3 +62,9 @@ def load_wide_table(owner, rows, is_sick):
         batch = range(first, min(first + 2_000, rows))
         put = ",".join(f'"p{n}":{{"sick":{json.dumps(is_sick(n))},{zeros},"n":{n}}}' for n in batch)
         call(owner, "POST", "/rows", f'{{"put":{{{put}}}}}')
+
+
+def padded_predicate(number):
+    """Its key is nearly as long as one can be."""
+    first = 10**14 + 1_000 * number
+    return {"predicate": f"n in ({', '.join(str(first + 2 * at) for at in range(470))})"}

@@ -1,0 +1,83 @@
+#!/usr/bin/env python3
+"""Checks that the time of a request doesn't depend on which rows match."""
+import contextlib
+import itertools
+import json
+import resource
+import statistics
+import subprocess
+import time
+
+from served import OWNER, add_analyst, call, connect, load_wide_table, padded_predicate, send, start
+
+unused = itertools.count(1_000_001)
+
+
+@contextlib.contextmanager
+def new_server(folder):
+    server = start(log=subprocess.DEVNULL, DATA=folder)
+    try:
+        yield server, call(None, "POST", "/login", OWNER)["token"]
+    finally:
+        server.kill()
+        server.wait()
+
+
+def assert_even(key, bodies, status, rounds):
+    """Sends the bodies by turns, each time as a new question that the same rows pass.
+
+    Their times have to be within 5%. They're compared within each round, so that other work on the
+    machine affects them alike. More rounds average out what's left of that, but not a real difference.
+    """
+    headers = {"content-type": "application/json", "authorization": f"Bearer {key}"}
+    connection = connect()
+
+    def time_of(body):
+        text = json.dumps(body | {"predicate": f"{body['predicate']} and n != {next(unused)}"})
+        began = time.perf_counter()
+        connection.request("POST", "/breakdowns" if "by" in body else "/counts", text, headers)
+        response = connection.getresponse()
+        reply = response.read()
+        took = time.perf_counter() - began
+        assert response.status == status, (response.status, reply)
+        return took
+
+    times = []
+    for _ in range(8):
+        times += [[time_of(body) for body in bodies] for _ in range(rounds)]
+        ratios = [statistics.median(turn[at] / turn[0] for turn in times) for at in range(len(bodies))]
+        if max(ratios) < 1.05 * min(ratios):
+            print(f"{statistics.median(turn[0] for turn in times) * 1e3:7.2f} ms", *(f"{r:.3f}" for r in ratios))
+            return connection.close()
+    raise AssertionError((ratios, bodies[0]))
+
+
+def assert_refusals_even(key, rounds):
+    """This is case 1 of the ticket for five faults."""
+    before = call(key, "GET", "/budget")
+    for more in [{}, {"by": [{"column": "sick"}]}]:
+        assert_even(key, [{"predicate": f"c0 = {value}"} | more for value in [0, 1]], 507, rounds)
+    assert call(key, "GET", "/budget") == before
+
+
+def try_without_room():
+    with new_server("room") as (_, owner):
+        load_wide_table(owner, 2_000, lambda n: n < 637)
+        ann = add_analyst(owner, "ann", 50)
+        for number in itertools.count():
+            if send(ann, "POST", "/counts", padded_predicate(number))[0] != 200:
+                break
+        assert_refusals_even(ann, rounds=6_000)
+
+
+def try_full_disk():
+    """The store pauses for 100 ms at each refusal, so this has more rows than the case, and fewer rounds."""
+    with new_server("disk") as (server, owner):
+        load_wide_table(owner, 50_000, lambda n: n < 637)
+        ann = add_analyst(owner, "ann", 50)
+        resource.prlimit(server.pid, resource.RLIMIT_FSIZE, (1, 1))
+        assert_refusals_even(ann, rounds=15)
+
+
+try_without_room()
+try_full_disk()
