@@ -3,6 +3,7 @@
 import contextlib
 import itertools
 import json
+import random
 import resource
 import statistics
 import subprocess
@@ -79,5 +80,45 @@ def try_full_disk():
         assert_refusals_even(ann, rounds=15)
 
 
+def shapes(x):
+    """Each way that a row is tested, as a request about the column `x`, whose values are 0 to 999."""
+    evens = ", ".join(map(str, range(0, 400, 2)))
+    bands = {"column": x, "cuts": list(range(10, 1_000, 10))}
+    tenths = [f"{x} >= {low} and {x} < {low + 100}" for low in range(0, 900, 100)]
+    return [
+        {"predicate": f"{x} < 500"},
+        {"predicate": f"{x} in ({evens})"},
+        {"predicate": f"{x} < 500", "by": [{"column": "flag"}]},
+        {"predicate": "true", "by": [bands]},
+        {"predicate": f"{x} < 500", "by": [bands, {"column": "flag"}]},
+        {"predicate": "true", "by": [{"groups": tenths}]},
+        {"predicate": "true", "by": [{"groups": [f"{x} in ({evens}) and flag", f"{x} = 999"]}]},
+    ]
+
+
+def try_any_rows():
+    """Any request may fail once its rows are counted, and so be free. So no count's time may depend on them."""
+    draw = random.Random(1)
+    fills = {
+        "low": lambda: 0,
+        "top": lambda: 999,
+        "two": lambda: draw.choice([0, 999]),
+        "all": lambda: draw.randrange(1_000),
+    }
+    columns = [{"type": "integer", "name": name, "min": 0, "max": 999} for name in fills]
+    columns += [{"type": "boolean", "name": "flag"}, {"type": "integer", "name": "n", "min": 0, "max": 10**15}]
+    with new_server("rows") as (_, owner):
+        call(owner, "PUT", "/table", {"columns": columns, "epsilon": 0.001})
+        for first in range(0, 200_000, 10_000):
+            rows = {
+                f"p{n}": {name: fill() for name, fill in fills.items()} | {"flag": draw.random() < 0.5, "n": n}
+                for n in range(first, first + 10_000)
+            }
+            call(owner, "POST", "/rows", {"put": rows})
+        for number, bodies in enumerate(zip(*map(shapes, fills))):
+            assert_even(add_analyst(owner, f"analyst{number}", 50), bodies, 200, rounds=20)
+
+
+try_any_rows()
 try_without_room()
 try_full_disk()
