@@ -21,13 +21,14 @@
 9. The cells that I'm shown and `omitted` add up to the number of cells that I'd get without `min_size`.
    Without it, a reply has every cell and no `omitted`.
 10. What another analyst stores never takes away an answer that I've paid for.
+11. A request that costs me nothing tells me nothing new about which rows match, not even by its time.
 
 ## Other rules
 - Each analyst has a budget, and the first to ask a question pays for it. Answers are shared by all.
 - The owner sets one epsilon for the table. Analysts don't choose what a question costs.
 - A predicate can't join different columns by `or`. `age < 18 or age > 60` is answered, and
   `age > 60 or smoker` gets 400.
-- A new answer is sent as soon as it's saved, and not after a fixed time, so its time depends on the rows.
+- A new answer is sent as soon as it's saved, and not after a fixed time, so its time depends on the table's size.
 - A change to the table takes effect at once, so analysts can tell when there's been one.
 - An answer takes the room of the analyst who paid for it, even if an earlier release stored it. The request that
   reaches their limit is answered whole. Someone who lacks both budget and room gets 402.

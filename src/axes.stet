@@ -8,7 +8,7 @@ import ./keys { Condition, passes }
 import ./meaning { could_hold }
 import ./predicates
 import ./questions { Predicate, Question }
-import ./values { Code, Span, Values, covers, every_code }
+import ./values { Code, Span, Values, are_in_order, covers, every_code }
 
 // The most that a breakdown may have, before any are left out.
 pub const max_cells = 2_000
@@ -31,10 +31,10 @@ pub AskedAxis is Json { null_is_none = false }
 pub data Group { text: Predicate, conditions: List<Condition> }
 
 // With bands, a row's group can be found without trying each one.
-type Search = bands(column: Size, cuts: List<Code>) | listed
+type Search = bands(column: Size, spans: List<Span>) | listed
 
 pub type Axis { pub readonly groups: List<Group>, search: Search }
-  claim if @search is :bands(column, cuts) { are_bands(@groups, column, cuts) }
+  claim if @search is :bands(column, spans) { are_bands(@groups, column, spans) }
 
 // True if `code` is in the band at this position. Each cut is the lowest code of a band, and
 // there's one more band below the first.
@@ -50,15 +50,19 @@ spec fn are_rising(cuts: [Code]) -> Bool {
   }
 }
 
-spec fn are_bands(groups: [Group], column: Size, cuts: [Code]) -> Bool {
-  are_rising(cuts)
-    and groups.size == cuts.size + 1
-    and every at in 0..groups.size { is_band(groups[at].conditions, column, cuts, at) }
+// True if the spans divide up all the codes, and each group is one of them in `column`.
+spec fn are_bands(groups: [Group], column: Size, spans: [Span]) -> Bool {
+  are_in_order(spans)
+    and spans.first()?.low == every_code.low
+    and spans.last()?.high == every_code.high
+    and (every at in 1..spans.size { spans[at - 1].high + 1 == spans[at].low })
+    and groups.size == spans.size
+    and every at in 0..groups.size { is_band(groups[at], column, spans[at]) }
 }
 
-spec fn is_band(conditions: [Condition], column: Size, cuts: [Code], at: Int) -> Bool {
-  conditions.size == 1 and conditions[0].column == column and every code: Code {
-    covers(conditions[0].allowed.spans, code) == is_in_band(code, cuts, at)
+spec fn is_band(group: Group, column: Size, span: Span) -> Bool {
+  every row: [Int] {
+    passes(row, group.conditions) == (column < row.size and span.low <= row[column] <= span.high)
   }
 }
 
@@ -80,7 +84,8 @@ pub spec fn Axis.suits(self, columns: [Column]) -> Bool {
     }
 }
 
-// The position of a group that `row` passes, or the number of groups if it passes none.
+// The position of a group that `row` passes, or the number of groups if it passes none. It
+// doesn't branch on the row's values. See `Dataset.count`.
 pub fn Axis.group_of(self, row: [Code]) -> Size {
   claim if result < @groups.size {
     passes(row, @groups[result].conditions)
@@ -88,10 +93,19 @@ pub fn Axis.group_of(self, row: [Code]) -> Size {
     result == @groups.size and every group in @groups { not passes(row, group.conditions) }
   }
 
-  match @search {
-    :bands(column, cuts) => cuts.partition_point(cut => cut <= row[column])
-    :listed => @groups.find_where(group => keys.all_pass(row, group.conditions)) else @groups.size
+  if @search is :bands(column, spans) { return values.last_started(spans, row[column]) }
+  var found: Size = @groups.size
+  for at, group in @groups {
+    invariant if found < @groups.size {
+      passes(row, @groups[found].conditions)
+    } else {
+      found == @groups.size and every done in 0..at { not passes(row, @groups[done].conditions) }
+    }
+
+    found += (at - found) * Int(keys.all_pass(row, group.conditions))
   }
+
+  found
 }
 
 pub fn invalid(take reason: error.Sentence) -> error.Error {
@@ -156,19 +170,33 @@ fn of_bands(column: Size, cuts: [Code], columns: Columns) -> Axis {
   proved require column < columns.size and are_rising(cuts)
 
   claim result.suits(columns)
-  claim are_bands(result.groups, column, cuts)
+  claim result.groups.size == cuts.size + 1 and every at in 0..result.groups.size {
+    every row: [Int] {
+      if could_hold(columns, row) {
+        passes(row, result.groups[at].conditions) == is_in_band(row[column], cuts, at)
+      }
+    }
+  }
 
-  domains = predicates.domains_of(columns)
-  groups = List.filled_by(cuts.size + 1, at => {
-    low = if at == 0 { every_code.low } else { cuts[at - 1] }
-    high = if at == cuts.size { every_code.high } else { cuts[at] - 1 }
-    band = Condition { column, allowed: Values.of([Span { low, high }]) }
-    question =
-      Question.of(keys.canonicalize([band], domains), columns) else panic("a band's key is short")
-    Group { text: question.text, conditions: [band] }
+  spans = List.filled_by(cuts.size + 1, at => Span {
+    low: if at == 0 { every_code.low } else { cuts[at - 1] },
+    high: if at == cuts.size { every_code.high } else { cuts[at] - 1 },
   })
 
-  Axis { groups, search: :bands(column, cuts) }
+  groups = spans.map(span => band(column, span, columns))
+  Axis { groups, search: :bands(column, spans) }
+}
+
+fn band(column: Size, span: Span, columns: Columns) -> Group {
+  proved require column < columns.size
+
+  claim is_band(result, column, span)
+  claim every condition in result.conditions { condition.column == column }
+
+  conditions: List<Condition> = [Condition { column, allowed: Values.of([span]) }]
+  key = keys.canonicalize(conditions, predicates.domains_of(columns))
+  question = Question.of(key, columns) else panic("a band's key is short")
+  Group { text: question.text, conditions }
 }
 
 fn of_predicates(listed: [Predicate], number: Int, columns: Columns) -> Axis {

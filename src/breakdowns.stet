@@ -4,6 +4,7 @@ import decimal { Unbounded }
 import json { Json }
 import ./axes { AskedAxis, Axis, invalid, max_cells }
 import ./columns { Columns }
+import ./grid { Grid }
 import ./keys { Key, passes }
 import ./meaning { could_hold }
 import ./predicates
@@ -33,16 +34,17 @@ pub type Breakdown {
   pub readonly axes: List<Axis>,
   pub readonly cells: List<Cell>,
   pub readonly min_size: MinSize?,
-  positions: Map<List<Size>, Size>,  // of the cells, by their picks
+  grid: Grid,
 }
   claim are_disjoint(@cells) and have_own_texts(@cells)
-  claim every at in 0..@cells.size {
-    @positions.get(@cells[at].picks) == at and every row: [Int] {
+  claim @grid.highest.size == @axes.size
+    and every at in 0..@axes.size { @grid.highest[at] == @axes[at].groups.size }
+  claim @grid.listed.size == @cells.size and every at in 0..@cells.size {
+    @grid.listed[at] == @cells[at].picks and every row: [Int] {
       @cells[at].key.selects(row)
         == (@predicate.selects(row) and is_in_groups(row, @axes, @cells[at].picks))
     }
   }
-  claim every picks, at in @positions { at < @cells.size and @cells[at].picks == picks }
   claim every row: [Int] {
     if @predicate.selects(row) {
       every axis in @axes { axis.separates(row) }
@@ -101,11 +103,14 @@ spec fn is_cell_of(cell: Cell, predicate: Key, by: [Axis], columns: Columns) -> 
   }
 }
 
-// The position of the cell that `row` passes, if there is one.
-pub fn Breakdown.cell_of(self, row: [Code]) -> Size? {
-  claim every at in 0..@cells.size { (result == at) == @cells[at].key.selects(row) }
+// The position of the cell whose groups `row` passes, or the number of cells if there's none. The
+// row is in that cell if it passes the predicate too.
+pub fn Breakdown.cell_of(self, row: [Code]) -> Size {
+  claim result <= @cells.size and every at in 0..@cells.size {
+    @cells[at].key.selects(row) == (result == at and @predicate.selects(row))
+  }
 
-  if @predicate.matches(row) { @positions.get(@axes.map(axis => axis.group_of(row))) } else { none }
+  @grid.find(@axes.map(axis => axis.group_of(row)))
 }
 
 // Fails with 400 if the breakdown isn't valid for these columns.
@@ -134,14 +139,8 @@ pub fn Breakdown.read(asked: AskedBreakdown, columns: Columns) -> Breakdown {
   }
 
   cells = cells_of(predicate.key, by, columns)
-  var positions = Map<List<Size>, Size>()
-  for at, cell in cells {
-    invariant every done in 0..at { positions.get(cells[done].picks) == done }
-
-    positions[cell.picks] = at
-  }
-
-  Breakdown { predicate: predicate.key, axes: by, cells, min_size, positions }
+  grid = Grid(by.map(axis => axis.groups.size), cells.map(cell => cell.picks))
+  Breakdown { predicate: predicate.key, axes: by, cells, min_size, grid }
 }
 
 fn read_min_size(written: json.Number) -> MinSize {

@@ -45,7 +45,10 @@ spec fn selected_in(rows: SpecMap<Text, Row>, key: Key) -> Int {
   rows.entry_list().count(entry => key.selects(entry.value.codes))
 }
 
-// It reads every row.
+// It reads every row, and takes the same steps whether or not that matches. A request may fail
+// after its count, as on a full disk, and an analyst could average any number of those free
+// timings. So nothing here may branch on a row's values, or stop early. test/timing.py measures
+// that.
 pub fn Dataset.count(self, key: Key) -> Size {
   claim result == @selected(key)
 
@@ -61,23 +64,25 @@ pub fn Dataset.count(self, key: Key) -> Size {
     prove selected_in(left.without(row.key()), key)
       == selected_in(left, key) - (if key.selects(row.value().codes) { 1 } else { 0 })
     spec left = left.without(row.key())
-    if key.matches(row.value().codes) { count += 1 }
+    count += Int(key.matches(row.value().codes))
   }
 
   count
 }
 
-// The count for each cell. It reads every row, but just once.
+// The count for each cell. It reads every row, but just once, and as evenly as `count` does.
 pub fn Dataset.count_cells(self, breakdown: Breakdown) -> List<Size> {
   claim result.size == breakdown.cells.size
   claim every at in 0..result.size { result[at] == @selected(breakdown.cells[at].key) }
 
   spec cell_keys = breakdown.cells.map(cell => cell.key)
-  var counts = List<Size>.filled(breakdown.cells.size, 0)
+
+  // The last is for the rows that are in no cell.
+  var counts = List<Size>.filled(breakdown.cells.size + 1, 0)
   spec var left = @rows.contents()
   for row in @rows.all() {
     invariant every id: Text { left.get(id) == _rest.rows_left().get(id) }
-    invariant counts.size == cell_keys.size and every at in 0..counts.size {
+    invariant counts.size == cell_keys.size + 1 and every at in 0..cell_keys.size {
       counts[at] + selected_in(left, cell_keys[at]) == @selected(cell_keys[at])
     }
 
@@ -88,9 +93,11 @@ pub fn Dataset.count_cells(self, breakdown: Breakdown) -> List<Size> {
     }
 
     spec left = left.without(row.key())
-    if breakdown.cell_of(row.value().codes) is some(at) { counts[at] += 1 }
+    codes = row.value().codes
+    counts[breakdown.cell_of(codes)] += Int(breakdown.predicate.matches(codes))
   }
 
+  counts.truncate(breakdown.cells.size)
   counts
 }
 

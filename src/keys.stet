@@ -102,22 +102,34 @@ pub fn Key.restrictions(self, domains: [Span]) -> List<Condition> {
   @conditions().filter(one => not one.allowed.complement(domains[one.column]).spans.is_empty())
 }
 
+// Like `Key.matches`, this goes on after a condition has failed.
 pub fn all_pass(row: [Code], conditions: [Condition]) -> Bool {
   claim result == passes(row, conditions)
 
-  conditions.all(condition => condition.allowed.has(row[condition.column]))
+  var passed = true
+  for at, condition in conditions {
+    invariant passed == passes(row, conditions[..at])
+
+    passed &= condition.allowed.has(row[condition.column])
+  }
+
+  passed
 }
 
+// It tests every column, since stopping early would show in the time. See `Dataset.count`.
 pub fn Key.matches(self, row: [Code]) -> Bool {
   require row.size == @allowed.size
 
   claim result == @selects(row)
 
+  var passed = true
   for column, set in @allowed {
-    if not set.has(row[column]) { return false }
+    invariant passed == every at in 0..column { covers(@allowed[at].spans, row[at]) }
+
+    passed &= set.has(row[column])
   }
 
-  true
+  passed
 }
 
 // True if no possible row passes.

@@ -21,6 +21,13 @@ spec fn are_apart(spans: [Span]) -> Bool {
   }
 }
 
+// True if the spans rise, and no two of them overlap.
+pub spec fn are_in_order(spans: [Span]) -> Bool {
+  every j in 0..spans.size {
+    every i in 0..j { spans[i].high < spans[j].low }
+  }
+}
+
 pub type Values { pub readonly spans: List<Span> }
   claim are_apart(@spans)
 
@@ -52,11 +59,35 @@ pub fn Values.of(spans: [Span]) -> Values {
   Values { spans: merged }
 }
 
-pub fn Values.has(self, code: Code) -> Bool {
+// The position of the last span that starts at or below `code`, or 0 if none does. Unlike
+// `partition_point`, it takes the same steps for every code.
+pub inline fn last_started(spans: [Span], code: Code) -> Size {
+  require not spans.is_empty()
+  proved require are_in_order(spans)
+
+  claim result < spans.size and (result == 0 or spans[result].low <= code)
+  claim every later in result + 1..spans.size { code < spans[later].low }
+
+  var first: Size = 0, left = spans.size
+  while left > 1 {
+    invariant left >= 1 and first + left <= spans.size and (first == 0 or spans[first].low <= code)
+    invariant every later in first + left..spans.size { code < spans[later].low }
+
+    half = left / 2
+    first += half * Int(spans[first + half].low <= code)
+    left -= half
+  }
+
+  first
+}
+
+// This is given rows' values, so it doesn't branch on `code`. See `Dataset.count`.
+pub inline fn Values.has(self, code: Code) -> Bool {
   claim result == covers(@spans, code)
 
-  at = @spans.partition_point(span => span.high < code)
-  at < @spans.size and @spans[at].low <= code
+  if @spans.is_empty() { return false }
+  span = @spans[last_started(@spans, code)]
+  (span.low <= code) & (code <= span.high)
 }
 
 // True if some code is in both sets.
