@@ -37,6 +37,7 @@ pub type Breakdown {
   grid: Grid,
 }
   claim are_disjoint(@cells) and have_own_texts(@cells)
+  claim every cell in @cells { are_picks(cell.picks, @axes) }
   claim @grid.highest.size == @axes.size
     and every at in 0..@axes.size { @grid.highest[at] == @axes[at].groups.size }
   claim @grid.listed.size == @cells.size and every at in 0..@cells.size {
