@@ -188,6 +188,12 @@ fn answer_breakdown(caller: SignedIn<Text>, request: Request, asked: AskedBreakd
       and any counts.count_cells(_, _, _) returned counted { identical(counted, tally) }
   }
 
+  // A reply takes longer to write if it has more cells. So new counts have no say in that until
+  // they're saved, or a full disk would give away free timings of one draw after another.
+  claim before replies.omit_small(_, _) {
+    if counts.count_cells called { saved_state.Database<State>.change returned _ }
+  }
+
   claim if succeeds {
     (any replies.cells_settled(_, _, _) returned some(reply) { identical(reply, result) })
       or any saved_state.Database<State>.write(_, _, _, _) returned reply {
