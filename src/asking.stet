@@ -4,14 +4,13 @@ import json { Json }
 import server/api_keys
 import server/config
 import server/http { Request, Response, SignedIn }
-import server/rules
 import server/saved_state
 import server/slots
 import server/verbs { Verbs }
 import ./breakdowns { AskedBreakdown, Breakdown }
 import ./counts
 import ./questions { Predicate }
-import ./replies
+import ./replies { BreakdownResponse }
 import ./state { State, database }
 
 pub fn add_routes(edit router: http.Router<Text>) {
@@ -85,6 +84,12 @@ fn check_memory() {
   }
 }
 
+// The ledger already makes a retry free. `database.write` would keep the response for an
+// idempotency key, and that would outlive its version of the table.
+inline fn save<T: Copy + Owned>(caller: SignedIn<Text>, change: saved_state.Edit<State, T>) -> T {
+  database.change(caller, change)
+}
+
 data Asked is Json { predicate: Predicate }
 
 fn ask(caller: SignedIn<Text>, request: Request, asked: Asked) -> Response {
@@ -126,7 +131,7 @@ fn answer(caller: SignedIn<Text>, request: Request, asked: Asked) -> Response {
   // The reply is sent as it is, and a new count only once it has been saved.
   claim if succeeds {
     (any replies.settled(_, _, _) returned some(reply) { identical(reply, result) })
-      or any saved_state.Database<State>.write(_, _, _, _) returned reply {
+      or any saved_state.Database<State>.change<Response>(_, _, _) returned reply {
         identical(reply, result)
       }
   }
@@ -141,10 +146,7 @@ fn answer(caller: SignedIn<Text>, request: Request, asked: Asked) -> Response {
   // checks both again.
   exact = counts.count(request, seen, question)
 
-  // The ledger already makes a retry free. A response that was kept for an idempotency key would
-  // outlive its version of the table.
-  author = rules.caller(caller).ignore_idempotency_key()
-  database.write(request, author, (state, _) => {
+  save(caller, (state, _) => {
     claim if succeeds {
       any replies.counted(_, _, _) returned reply { identical(reply, result) }
     }
@@ -194,10 +196,15 @@ fn answer_breakdown(caller: SignedIn<Text>, request: Request, asked: AskedBreakd
     if counts.count_cells called { saved_state.Database<State>.change returned _ }
   }
 
+  // What's sent is what the change saved, trimmed by the `min_size` that was asked for.
   claim if succeeds {
     (any replies.cells_settled(_, _, _) returned some(reply) { identical(reply, result) })
-      or any saved_state.Database<State>.write(_, _, _, _) returned reply {
+      or any replies.cells_saved(whole, breakdown) returned reply {
         identical(reply, result)
+          and (any replies.breakdown(_, _) returned read { identical(read.value, breakdown) })
+          and any saved_state.Database<State>.change<BreakdownResponse>(_, _, _) returned saved {
+            identical(saved, whole)
+          }
       }
   }
 
@@ -207,12 +214,13 @@ fn answer_breakdown(caller: SignedIn<Text>, request: Request, asked: AskedBreakd
   check_memory()
 
   tally = counts.count_cells(request, seen, breakdown)
-  author = rules.caller(caller).ignore_idempotency_key()
-  database.write(request, author, (state, _) => {
+  whole = save(caller, (state, _) => {
     claim if succeeds {
       any replies.cells_counted(_, _, _) returned reply { identical(reply, result) }
     }
 
     replies.cells_counted(edit state.ledger, analyst, tally)
   })
+
+  replies.cells_saved(whole, breakdown)
 }

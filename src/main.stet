@@ -41,8 +41,8 @@ claim never uses ledger.Ledger.answer_cells except [replies.cells_counted]
 claim never uses replies.cells_counted except [asking.answer_breakdown]
 claim never uses asking.answer_breakdown except [asking.ask_breakdown]
 
-// Noise is only drawn in a change, whose response isn't sent unless it has been saved.
-claim before noise.draw(_) inside saved_state.Database.write { true }
+// Noise is only drawn in a change, whose result isn't returned unless it has been saved.
+claim before noise.draw(_) inside asking.save { true }
 
 // The number of rows and the version can be exact counts, and a change's outcome depends on the
 // rows. So those are for the owner's handlers, except that the cache and the ledger file by the

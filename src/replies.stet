@@ -165,9 +165,10 @@ pub fn cells_settled(state: State, analyst: Str, asked: Breakdown) -> Response? 
 
   claim if state.dataset.definition is some(definition) {
     if is_stored {
-      succeeds
-        and result is some(response)
-        and shows_cells(response, asked, current, state.ledger, state.ledger, analyst)
+      succeeds and result is some(response) and any describe_cells(_, _, _) returned whole {
+        has_every_cell(whole, asked, current, state.ledger, state.ledger, analyst)
+          and sends(response, whole, asked.min_size)
+      }
     } else if may_add(state.ledger, analyst, definition.epsilon) {
       succeeds and result is none
     } else {
@@ -177,11 +178,11 @@ pub fn cells_settled(state: State, analyst: Str, asked: Breakdown) -> Response? 
 
   (version, cost) = (state.dataset.current_version(), state.dataset.defined().epsilon)
   outcomes = try state.ledger.cells_settled(analyst, version, asked, cost)
-  respond_cells(asked, outcomes, state.ledger.budget_of(analyst))
+  cells_saved(describe_cells(asked, outcomes, state.ledger.budget_of(analyst)), asked)
 }
 
-// The reply to a breakdown that has been counted.
-pub fn cells_counted(edit ledger: Ledger, analyst: Str, tally: Tally) -> Response {
+// Every cell of a breakdown that has been counted, for `cells_saved` to send.
+pub fn cells_counted(edit ledger: Ledger, analyst: Str, tally: Tally) -> BreakdownResponse {
   // Neither the choice to refuse nor the refusal depends on the counts.
   claim fails
     == (has_new(old ledger, tally.cells) and not may_add(old ledger, analyst, tally.epsilon))
@@ -191,45 +192,56 @@ pub fn cells_counted(edit ledger: Ledger, analyst: Str, tally: Tally) -> Respons
   }
 
   claim if succeeds {
-    shows_cells(result, tally.breakdown, tally.version, old ledger, ledger, analyst)
+    has_every_cell(result, tally.breakdown, tally.version, old ledger, ledger, analyst)
   }
 
   outcomes = ledger.answer_cells(analyst, tally)
-  respond_cells(tally.breakdown, outcomes, ledger.budget_of(analyst))
+  describe_cells(tally.breakdown, outcomes, ledger.budget_of(analyst))
+}
+
+// The reply to a breakdown whose cells are all on disk.
+pub fn cells_saved(take whole: BreakdownResponse, asked: Breakdown) -> Response {
+  claim sends(result, old whole, asked.min_size)
+
+  http.json_of(200, omit_small(whole, asked.min_size))
 }
 
 data CellResponse { groups: List<Predicate>, key: Text, count: Int, epsilon: Cost, repeated: Bool }
 
-data BreakdownResponse is Json {
+pub type BreakdownResponse {
   cells: List<CellResponse>,
   omitted: Size? = none,
   charged: Amount,
   remaining: Amount,
 }
 
-// True if `response` is just the cells' stored answers, less any that are under `min_size`, with
-// what the analyst has spent since `before` and what they have left.
-spec fn shows_cells(
-  response: Response,
+BreakdownResponse is Json
+
+// True if `body` is just the cells' stored answers, with what the analyst has spent since `before`
+// and what they have left.
+spec fn has_every_cell(
+  body: BreakdownResponse,
   asked: Breakdown,
   version: Version,
   before: Ledger,
   after: Ledger,
   analyst: Str,
 ) -> Bool {
-  any describe_cells(_, _, _) returned body {
-    (any omit_small(_, _) returned sent {
-      identical(response, http.json_of(200, sent)) and is_trimmed(sent, body, asked.min_size)
-    })
-      and body.omitted is none
-      and body.charged.units == spent_by(after, analyst) - spent_by(before, analyst)
-      and body.remaining == after.budget_of(analyst).remaining()
-      and body.cells.size == asked.cells.size
-      and every at in 0..asked.cells.size {
-        after.stored(version, asked.cells[at].text) is some(answer)
-          and shows_cell(body.cells[at], asked.axes, asked.cells[at], answer)
-          and body.cells[at].repeated == (before.stored(version, asked.cells[at].text) is not none)
-      }
+  body.omitted is none
+    and body.charged.units == spent_by(after, analyst) - spent_by(before, analyst)
+    and body.remaining == after.budget_of(analyst).remaining()
+    and body.cells.size == asked.cells.size
+    and every at in 0..asked.cells.size {
+      after.stored(version, asked.cells[at].text) is some(answer)
+        and shows_cell(body.cells[at], asked.axes, asked.cells[at], answer)
+        and body.cells[at].repeated == (before.stored(version, asked.cells[at].text) is not none)
+    }
+}
+
+// True if `response` is just `whole`, less any cells that are under `min_size`.
+spec fn sends(response: Response, whole: BreakdownResponse, min_size: MinSize?) -> Bool {
+  any omit_small(_, _) returned sent {
+    identical(response, http.json_of(200, sent)) and is_trimmed(sent, whole, min_size)
   }
 }
 
@@ -254,10 +266,6 @@ spec fn shows_cell(shown: CellResponse, by: [Axis], cell: Cell, answer: Answer) 
     and every at in 0..by.size {
       cell.picks.get(at) is some(pick) and by[at].groups.get(pick)?.text == shown.groups[at]
     }
-}
-
-fn respond_cells(asked: Breakdown, outcomes: [Outcome], budget: Budget) -> Response {
-  http.json_of(200, omit_small(describe_cells(asked, outcomes, budget), asked.min_size))
 }
 
 // This goes by the noisy counts. If it went by the exact ones, an analyst could find them for free,
