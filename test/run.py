@@ -58,6 +58,20 @@ def try_longest_keys(owner, longest, rows):
     assert "1,000,000 bytes" in break_down(key, longer, 400)["message"]
 
 
+def try_longest_labels(owner):
+    """Three conditions that would each take 66,000 bytes to spell out."""
+    labels = [f"{n:03}{n % 2}" + '"' * 60 for n in range(1_000)]
+    names = [f"c{n}".ljust(64, "_") for n in range(3)]
+    columns = [{"type": "category", "name": name, "values": labels} for name in names]
+    call(owner, "PUT", "/table", {"columns": columns + COLUMNS[:1], "epsilon": 1})
+    key = add_analyst(owner, "wordy", 2)
+    conditions = [f"{name} like '___0%'" for name in names]
+    first = ask(key, " and ".join(conditions))
+    assert ask(key, first["key"]) == first | {"repeated": True, "charged": 0}
+    by = [{"groups": conditions[2:]}, {"column": "age", "cuts": list(range(1, 90))}]
+    assert len(break_down(key, {"predicate": " and ".join(conditions[:2]), "by": by})["cells"]) == 90
+
+
 def load_patients(owner):
     call(owner, "PUT", "/table", {"columns": COLUMNS, "epsilon": 0.01})
     for batch in range(BATCHES):
@@ -131,6 +145,7 @@ server = start()
 try:
     owner = call(None, "POST", "/login", OWNER)["token"]
     try_widest_table(owner)
+    try_longest_labels(owner)
     load_patients(owner)
     keys = [add_analyst(owner, f"analyst{n}", 1) for n in range(4)]
     counts = race(keys)
