@@ -35,7 +35,7 @@ Ann pays for her first question, and not for its rephrasing. The count that you 
 
 | Route | For | What it does |
 |-|-|-|
-| `POST /counts` | analyst | Answers a `predicate`. A new question that the budget can't cover gets 402 |
+| `POST /counts` | analyst | Answers a `predicate`. A new one gets 402 without the budget, or 507 without the room |
 | `POST /breakdowns` | analyst | Answers each cell of a breakdown `by` one to three axes, for one charge |
 | `GET /budget` | analyst | Their `budget`, and what's `spent` and `remaining` |
 | `GET /table` | both | The columns, and the `epsilon` that a new question costs |
@@ -99,10 +99,13 @@ epsilon of 0.1, about one empty cell in five passes a `min_size` of 10, and at a
   can count twice in a breakdown.
 - **The table's privacy loss is the sum of all analysts' spending,** since they share their answers. Choose
   the budgets by their total.
-- **Timing leaks.** A new question or breakdown takes longer when more rows match. On 2,000 rows of 100
-  columns, one timing gave a count to about 500 rows, where the noise at an epsilon of 0.001 is about 1,400.
-  A timing is free if its request fails, as on an overloaded server, or when the disk or memory is full. An
-  analyst who fills the memory (see below) can then average thousands of timings, and get a nearly exact count.
+- **Timing tells a little.** A count takes the same steps for every row, whether or not it matches. A refusal for
+  lack of budget, room or memory comes before the count. But a request can still fail after it, as on a full disk,
+  and those timings are free, so an analyst could average many. They would show:
+  - roughly how many rows the table has, since each one is read.
+  - a trace of how varied the values are, through the processor's caches and how rows are stored. Breakdowns of
+    200,000 rows took about 2% longer on a column of random values than on a constant one, and no longer when
+    every row passed than when none did.
 - **Changing rows one at a time leaks.** A change makes old questions new, so an analyst who asks again after
   each one counts the changes exactly. Change rows in batches.
 - **Restoring a backup leaks.** It forgets later answers and charges, so those questions draw fresh noise, which
@@ -111,8 +114,11 @@ epsilon of 0.1, about one empty cell in five passes a `min_size` of 10, and at a
   more, so about 110,000 short ones. Answers stay in memory for good, and those to old versions count too. At the
   limit, that analyst's new questions and breakdowns get 507 `over_quota` and cost nothing. Repeats are still answered.
 - **Allow memory for the rows and for every analyst's 16 MB.** Once the server's data is within 10 MB of 70% of
-  its memory limit (`STET_MEMORY`), everyone's new questions get 507, so that the rest is left for repeats. Rows
-  can still fill that, and then a large repeat may get 500.
+  its memory limit (`STET_MEMORY`), everyone's new questions get 507, so that the rest is left for repeats. More
+  rows can still fill that, as can an earlier release's answers. A large repeat may then get 500 until it's raised.
+- **Long lists of groups are slow on a large table,** since every row is tested against each group's conditions.
+  On a million rows, 100 groups of three conditions take under 2 s. With 99 each they take 15 s or more, and may
+  reach a request's limit of 60 s.
 
 ### Changing the owner
 There's one owner, who is whoever `OWNER_NAME` last named. To hand the table over, or if the password is lost
@@ -148,8 +154,10 @@ A "possible row" is any row that the columns allow, whether or not the table has
 - A repeat gets the stored answer. It draws no noise and costs nothing.
 - A stored answer is never replaced or removed.
 - A request that draws any noise costs its caller exactly one epsilon, and any other costs nothing.
-- A request passes the budget check exactly when it has nothing new, or the budget covers one epsilon. One that
-  doesn't pass draws no noise.
+- A request passes the checks on budget and room exactly when it has nothing new, or the budget covers one epsilon
+  and the analyst is under their 16 MB. One that doesn't pass draws no noise.
+- Nobody who has reached the 16 MB stores another answer, and new answers use only the room of whoever paid. That a
+  breakdown's cells and an earlier release's answers are measured rightly is only tested.
 - A reply has the stored answers, what the caller was charged, and what they have left.
 
 **Breakdowns**
@@ -159,11 +167,11 @@ A "possible row" is any row that the columns allow, whether or not the table has
 - There's one draw of noise for each new cell. That no two cells are given the same draw is only tested.
 - With `min_size`, the reply has just the cells whose noisy count is at least that, unchanged and in order.
   Those and `omitted` add up to all the cells, and the price is the same. Without it, the reply has every cell
-  and no `omitted`.
+  and no `omitted`. No cell is omitted until the new ones have been saved.
 
 **What's in an analyst's replies**
 - A reply or refusal that needs no new count depends only on the request, the columns, the epsilon, the
-  analyst's budget and the current version's stored answers. It doesn't depend on the rows or the version's number.
+  analyst's budget and room, and the current version's stored answers. It doesn't depend on the rows or the version's number.
 - After a count, the rows reach the reply only through the noisy answers. The service never refuses a question
   because of what its count is.
 - The compiler keeps the rows, their number, the version's number and the exact counts from the code that
@@ -171,8 +179,8 @@ A "possible row" is any row that the columns allow, whether or not the table has
 
 **What the proofs leave out**
 - **They don't show that an analyst learns nothing else.** They don't cover how long a request takes, or the
-  headers and errors that the server library adds. Both the time and whether a busy server gives up can depend
-  on the rows. See "Timing leaks" above.
+  headers and errors that the server library adds. Nor do they cover the 507 for lack of memory. The time, and whether a
+  busy or full server gives up, can depend on the table's size. See "Timing tells a little" above.
 - **They don't promise an answer.** Even a valid question or a repeat may fail, as with a 429 after a long wait,
   or a 5xx from a panic or a server that's short of time, memory or disk.
 - **They start once a request has been parsed,** and don't say which requests are refused as invalid.
@@ -183,7 +191,7 @@ A "possible row" is any row that the columns allow, whether or not the table has
 - A key's text reads back as the same key, for every question, group and cell. That's why predicates that differ on a
   possible row never share an answer.
 - Nobody's spending is over their budget.
-- Every change is also checked against the proved rules on versions, the owner, stored answers and charges.
+- Every change is also checked against the proved rules on versions, the owner, stored answers, charges and room.
 
 ## What's only tested
 - Parsing a predicate, and the libraries' comparisons. Generated predicates are compared with the filter library
@@ -198,5 +206,11 @@ A "possible row" is any row that the columns allow, whether or not the table has
 - That a breakdown has the groups that were asked for, that its cells are in order, and that a cell has the key
   that it has when it's asked alone. Generated breakdowns are compared with a model that tries every row of a small table.
 - That an analyst who sends many questions or breakdowns at once has the rows counted only for those that they can pay for.
+- That a request's time is within 5% whichever rows match, for each kind of condition and axis, and for refusals
+  when an analyst's room or the disk is full.
+- That the largest repeats are still answered once analysts have filled a server of 128 MB.
+- That one condition on any category has a key that fits.
+- That forty analysts who ask at once about a million rows of 100 columns are all answered. That's slow/crowd.py,
+  which is run by hand.
 - That there's one owner, and that a replaced one is shut out. To the proofs, the owner is anyone who's signed in with that role.
 - Who may call each route, and the largest sizes, on a table of a million rows of three columns.
