@@ -96,6 +96,7 @@ pub fn Axis.group_of(self, row: [Code]) -> Size {
   if @search is :bands(column, spans) { return values.last_started(spans, row[column]) }
   var found: Size = @groups.size
   for at, group in @groups {
+    // The sum below sets `found` to `at` if the row passes, and otherwise leaves it.
     invariant if found < @groups.size {
       passes(row, @groups[found].conditions)
     } else {

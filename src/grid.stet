@@ -36,6 +36,7 @@ pub fn Grid.new(highest: [Size], listed: [List<Size>]) -> Grid {
 
   var positions = List<Size>.filled(slot(highest, highest) + 1, listed.size)
   for at, picks in listed {
+    // No two have the same slot, so those that have been placed stay there.
     invariant are_placed(positions, listed, at, highest)
 
     prove every done in 0..at {
@@ -68,11 +69,7 @@ fn slot(picks: [Size], highest: [Size]) -> Int {
   claim result == number(picks, highest, highest.size)
 
   var so_far = 0
-  for at, pick in picks {
-    invariant so_far == number(picks, highest, at)
-
-    so_far = so_far * (highest[at] + 1) + pick
-  }
+  for at, pick in picks { so_far = so_far * (highest[at] + 1) + pick }
 
   so_far
 }

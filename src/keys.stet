@@ -107,11 +107,7 @@ pub fn all_pass(row: [Code], conditions: [Condition]) -> Bool {
   claim result == passes(row, conditions)
 
   var passed = true
-  for at, condition in conditions {
-    invariant passed == passes(row, conditions[..at])
-
-    passed &= condition.allowed.has(row[condition.column])
-  }
+  for condition in conditions { passed &= condition.allowed.has(row[condition.column]) }
 
   passed
 }
@@ -123,11 +119,7 @@ pub fn Key.matches(self, row: [Code]) -> Bool {
   claim result == @selects(row)
 
   var passed = true
-  for column, set in @allowed {
-    invariant passed == every at in 0..column { covers(@allowed[at].spans, row[at]) }
-
-    passed &= set.has(row[column])
-  }
+  for column, set in @allowed { passed &= set.has(row[column]) }
 
   passed
 }

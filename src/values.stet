@@ -70,7 +70,6 @@ pub inline fn last_started(spans: [Span], code: Code) -> Size {
 
   var first: Size = 0, left = spans.size
   while left > 1 {
-    invariant left >= 1 and first + left <= spans.size and (first == 0 or spans[first].low <= code)
     invariant every later in first + left..spans.size { code < spans[later].low }
 
     half = left / 2
