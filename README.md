@@ -104,7 +104,7 @@ epsilon of 0.1, about one empty cell in five passes a `min_size` of 10, and at a
   and those timings are free, so an analyst could average many. They would show:
   - roughly how many rows the table has, since each one is read.
   - a trace of how varied the values are, through the processor's caches and how rows are stored. Breakdowns of
-    200,000 rows took about 2% longer on a column of random values than on a constant one, and no longer when
+    200,000 rows took 2 to 4% longer on a column of random values than on a constant one, and no longer when
     every row passed than when none did.
 - **Changing rows one at a time leaks.** A change makes old questions new, so an analyst who asks again after
   each one counts the changes exactly. Change rows in batches.
