@@ -1,11 +1,5 @@
 # Notes
 
-## Open questions
-- Should the owner be able to give an analyst more room? Answers are never removed, so those to old versions
-  of the table count toward the 16 MB too, and an analyst who has reached it needs a new name to go on.
-- Does rule 11 cover the number of rows? A full disk is only found after the count, whose time doesn't go by which
-  rows match, but does go by how many there are. Hiding that would take a fixed time for every new question.
-
 ## Rules that must always hold
 1. Rephrasing a question doesn't make it new. Predicates that select the same possible rows have one
    key, whatever the order or repetition of their conditions, and a key's own key is itself.

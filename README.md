@@ -113,6 +113,7 @@ epsilon of 0.1, about one empty cell in five passes a `min_size` of 10, and at a
 - **Each analyst may store 16 MB of answers.** That's 16,000,000 bytes, where an answer counts as its key and 100
   more, so about 110,000 short ones. Answers stay in memory for good, and those to old versions count too. At the
   limit, that analyst's new questions and breakdowns get 507 `over_quota` and cost nothing. Repeats are still answered.
+  The limit can't be raised, so an analyst who reaches it needs a new name.
 - **Allow memory for the rows and for every analyst's 16 MB.** Once the server's data is within 10 MB of 70% of
   its memory limit (`STET_MEMORY`), everyone's new questions get 507, so that the rest is left for repeats. More
   rows can still fill that, as can an earlier release's answers. A large repeat may then get 500 until it's raised.
