@@ -9,7 +9,7 @@ from concurrent.futures import ThreadPoolExecutor
 from pathlib import Path
 
 sys.path.append(str(Path(__file__).resolve().parent.parent / "test"))
-from served import OWNER, add_analyst, call, load_wide_table, send, start
+from served import add_analyst, load_wide_table, new_server, send
 
 
 def send_together(keys, path, bodies):
@@ -23,17 +23,13 @@ def send_together(keys, path, bodies):
     print(f"{len(bodies)} to {path}: {time.monotonic() - began:.1f} s")
 
 
-server = start()
-try:
-    owner = call(None, "POST", "/login", OWNER)["token"]
+with new_server() as (_, owner):
     load_wide_table(owner, 1_000_000, lambda n: True)
     keys = [add_analyst(owner, f"analyst{n}", 1) for n in range(40)]
 
-    # This is case 2 of the ticket for five faults.
+    # Nearly every row passes the first two sets of questions, and none passes the third.
     for sick, bounds in [("sick", range(12)), ("sick", range(100, 140)), ("not sick", range(100, 140))]:
         send_together(keys, "/counts", [{"predicate": f"{sick} and n > {bound}"} for bound in bounds])
 
     by = [{"column": "c0"}, {"groups": [f"n = {at}" for at in range(100)]}]
     send_together(keys, "/breakdowns", [{"predicate": f"c{1 + at} = 0", "by": by} for at in range(40)])
-finally:
-    server.kill()

@@ -2,7 +2,7 @@
 """Has analysts store all that they can on a server of 128 MB."""
 import itertools
 
-from served import OWNER, add_analyst, ask, break_down, call, load_wide_table, padded_predicate, send, start
+from served import add_analyst, ask, break_down, call, load_wide_table, new_server, padded_predicate, send
 
 MEMORY = "128M"
 
@@ -64,10 +64,8 @@ def fill_memory(owner):
             return key
 
 
-server = start(STET_MEMORY=MEMORY)
-try:
-    # This is case 3 of the ticket for five faults.
-    owner = call(None, "POST", "/login", OWNER)["token"]
+# Ann uses up her room, which takes nothing from Bo.
+with new_server(STET_MEMORY=MEMORY) as (_, owner):
     load_wide_table(owner, 2_000, lambda n: n < 637)
     ann, bo = add_analyst(owner, "ann", 50), add_analyst(owner, "bo", 1)
     first = break_down(ann, long_breakdown(0))
@@ -79,9 +77,8 @@ try:
     sick = ask(bo, "sick")
     assert sick["charged"] == 0.001
 
-    server.kill()
-    server.wait()
-    server = start(STET_MEMORY=MEMORY)
+# That server was killed, and this one has its data.
+with new_server(STET_MEMORY=MEMORY):
     for key in [ann, bo]:
         assert_repeated(key, long_breakdown(0), first)
         assert ask(key, "sick").items() >= {"count": sick["count"], "charged": 0}.items()
@@ -95,5 +92,3 @@ try:
     for body, reply in paid:
         assert_repeated(bo, body, reply)
     assert ask(bo, "sick")["count"] == sick["count"]
-finally:
-    server.kill()

@@ -1,4 +1,5 @@
 """Starts and calls the built server, for the scripts. Its path is in PROGRAM and a free port in PORT."""
+import contextlib
 import http.client
 import json
 import os
@@ -7,11 +8,17 @@ import subprocess
 OWNER = {"name": "olive", "password": "a long password"}
 
 
-def start(log=None, **more):
+@contextlib.contextmanager
+def new_server(log=None, **more):
+    """Yields the server's process and the owner's token, and then kills it. `more` has extra settings."""
     settings = dict(os.environ, OWNER_NAME=OWNER["name"], OWNER_PASSWORD=OWNER["password"], **more)
     server = subprocess.Popen([os.environ["PROGRAM"]], env=settings, stdout=subprocess.PIPE, stderr=log)
-    assert server.stdout.readline(), "the server didn't start"
-    return server
+    try:
+        assert server.stdout.readline(), "the server didn't start"
+        yield server, call(None, "POST", "/login", OWNER)["token"]
+    finally:
+        server.kill()
+        server.wait()
 
 
 def connect():

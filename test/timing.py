@@ -1,27 +1,16 @@
 #!/usr/bin/env python3
 """Checks that the time of a request doesn't depend on which rows match."""
-import contextlib
 import itertools
 import json
 import random
 import resource
 import statistics
-import subprocess
 import time
+from subprocess import DEVNULL
 
-from served import OWNER, add_analyst, call, connect, load_wide_table, padded_predicate, send, start
+from served import add_analyst, call, connect, load_wide_table, new_server, padded_predicate, send
 
 unused = itertools.count(1_000_001)
-
-
-@contextlib.contextmanager
-def new_server(folder):
-    server = start(log=subprocess.DEVNULL, DATA=folder)
-    try:
-        yield server, call(None, "POST", "/login", OWNER)["token"]
-    finally:
-        server.kill()
-        server.wait()
 
 
 def assert_even(key, bodies, status, rounds):
@@ -54,7 +43,7 @@ def assert_even(key, bodies, status, rounds):
 
 
 def assert_refusals_even(key, rounds):
-    """This is case 1 of the ticket for five faults."""
+    """A free 507 takes as long when every row passes as when none does."""
     before = call(key, "GET", "/budget")
     for more in [{}, {"by": [{"column": "sick"}]}]:
         assert_even(key, [{"predicate": f"c0 = {value}"} | more for value in [0, 1]], 507, rounds)
@@ -62,7 +51,7 @@ def assert_refusals_even(key, rounds):
 
 
 def try_without_room():
-    with new_server("room") as (_, owner):
+    with new_server(log=DEVNULL, DATA="room") as (_, owner):
         load_wide_table(owner, 2_000, lambda n: n < 637)
         ann = add_analyst(owner, "ann", 50)
         for number in itertools.count():
@@ -72,8 +61,8 @@ def try_without_room():
 
 
 def try_full_disk():
-    """The store pauses for 100 ms at each refusal, so this has more rows than the case, and fewer rounds."""
-    with new_server("disk") as (server, owner):
+    """The store pauses for 100 ms at each refusal, so this has few rounds, and enough rows to show beside that."""
+    with new_server(log=DEVNULL, DATA="disk") as (server, owner):
         load_wide_table(owner, 50_000, lambda n: n < 637)
         ann = add_analyst(owner, "ann", 50)
         resource.prlimit(server.pid, resource.RLIMIT_FSIZE, (1, 1))
@@ -107,7 +96,7 @@ def try_any_rows():
     }
     columns = [{"type": "integer", "name": name, "min": 0, "max": 999} for name in fills]
     columns += [{"type": "boolean", "name": "flag"}, {"type": "integer", "name": "n", "min": 0, "max": 10**15}]
-    with new_server("rows") as (_, owner):
+    with new_server(log=DEVNULL, DATA="rows") as (_, owner):
         call(owner, "PUT", "/table", {"columns": columns, "epsilon": 0.001})
         for first in range(0, 200_000, 10_000):
             rows = {

@@ -6,7 +6,7 @@ It's started in an empty folder, with the program's path in PROGRAM and a free p
 import time
 from concurrent.futures import ThreadPoolExecutor
 
-from served import OWNER, add_analyst, ask, break_down, call, start
+from served import add_analyst, ask, break_down, call, new_server
 
 BATCH = 10_000
 BATCHES = 100
@@ -141,18 +141,15 @@ def try_largest_breakdowns(owner):
     assert break_down(key, with_min_size % ("9" * 5_999_000), 400)["error"] == "bad_breakdown"
 
 
-server = start()
-try:
-    owner = call(None, "POST", "/login", OWNER)["token"]
+with new_server() as (_, owner):
     try_widest_table(owner)
     try_longest_labels(owner)
     load_patients(owner)
     keys = [add_analyst(owner, f"analyst{n}", 1) for n in range(4)]
     counts = race(keys)
 
-    server.kill()
-    server.wait()
-    server = start()
+# That server was killed. This one has its data, and the owner's session from before.
+with new_server() as (server, _):
     penniless = add_analyst(owner, "penniless", 0)
     assert {key: ask(penniless, key)["count"] for key in counts} == counts
     assert sum(round(call(key, "GET", "/budget")["spent"] * 100) for key in keys) == 10
@@ -161,5 +158,3 @@ try:
 
     server.terminate()
     assert server.wait(timeout=30) == 0, "the server didn't stop cleanly"
-finally:
-    server.kill()
