@@ -7,18 +7,18 @@ import resource
 import statistics
 import time
 from subprocess import DEVNULL
+from tempfile import TemporaryDirectory
 
 from served import add_analyst, call, connect, load_wide_table, new_server, padded_predicate, send
+
+# More rounds average out other work on the machine, but not a real difference.
+TRIES = 8
 
 unused = itertools.count(1_000_001)
 
 
-def assert_even(key, bodies, status, rounds):
-    """Sends the bodies by turns, each time as a new question that the same rows pass.
-
-    Their times have to be within 5%. They're compared within each round, so that other work on the
-    machine affects them alike. More rounds average out what's left of that, but not a real difference.
-    """
+def time_rounds(key, bodies, status, rounds):
+    """Sends the bodies by turns, each time as a new question that the same rows pass. Returns each round's times."""
     headers = {"content-type": "application/json", "authorization": f"Bearer {key}"}
     connection = connect()
 
@@ -32,21 +32,36 @@ def assert_even(key, bodies, status, rounds):
         assert response.status == status, (response.status, reply)
         return took
 
-    times = []
-    for _ in range(8):
-        times += [[time_of(body) for body in bodies] for _ in range(rounds)]
-        ratios = [statistics.median(turn[at] / turn[0] for turn in times) for at in range(len(bodies))]
-        if max(ratios) < 1.05 * min(ratios):
-            print(f"{statistics.median(turn[0] for turn in times) * 1e3:7.2f} ms", *(f"{r:.3f}" for r in ratios))
-            return connection.close()
-    raise AssertionError((ratios, bodies[0]))
+    time_of(bodies[0])  # The first request is slower, whatever it asks.
+    times = [[time_of(body) for body in bodies] for _ in range(rounds)]
+    connection.close()
+    return times
+
+
+def are_even(*tables):
+    """True if the bodies' times are within 5%. Each argument has the rounds that were timed on one table.
+
+    Times are compared within each round, so that other work on the machine affects them alike.
+    """
+    ratios = [
+        statistics.geometric_mean(statistics.median(turn[at] / turn[0] for turn in times) for times in tables)
+        for at in range(len(tables[0][0]))
+    ]
+    print(f"{statistics.median(turn[0] for turn in tables[0]) * 1e3:7.2f} ms", *(f"{r:.3f}" for r in ratios))
+    return max(ratios) < 1.05 * min(ratios)
 
 
 def assert_refusals_even(key, rounds):
     """A free 507 takes as long when every row passes as when none does."""
     before = call(key, "GET", "/budget")
     for more in [{}, {"by": [{"column": "sick"}]}]:
-        assert_even(key, [{"predicate": f"c0 = {value}"} | more for value in [0, 1]], 507, rounds)
+        bodies, times = [{"predicate": f"c0 = {value}"} | more for value in [0, 1]], []
+        for _ in range(TRIES):
+            times += time_rounds(key, bodies, 507, rounds)
+            if are_even(times):
+                break
+        else:
+            raise AssertionError(bodies[0])
     assert call(key, "GET", "/budget") == before
 
 
@@ -85,27 +100,49 @@ def shapes(x):
     ]
 
 
-def try_any_rows():
-    """Any request may fail once its rows are counted, and so be free. So no count's time may depend on them."""
-    draw = random.Random(1)
-    fills = {
-        "low": lambda: 0,
-        "top": lambda: 999,
-        "two": lambda: draw.choice([0, 999]),
-        "all": lambda: draw.randrange(1_000),
-    }
-    columns = [{"type": "integer", "name": name, "min": 0, "max": 999} for name in fills]
+draw = random.Random(1)
+
+# Columns that differ only in their values.
+FILLS = {
+    "low": lambda: 0,
+    "top": lambda: 999,
+    "two": lambda: draw.choice([0, 999]),
+    "all": lambda: draw.randrange(1_000),
+}
+
+
+def load_fills(owner, names):
+    """Loads a table that begins with the columns of FILLS, in the order of `names`."""
+    columns = [{"type": "integer", "name": name, "min": 0, "max": 999} for name in names]
     columns += [{"type": "boolean", "name": "flag"}, {"type": "integer", "name": "n", "min": 0, "max": 10**15}]
-    with new_server(log=DEVNULL, DATA="rows") as (_, owner):
-        call(owner, "PUT", "/table", {"columns": columns, "epsilon": 0.001})
-        for first in range(0, 200_000, 10_000):
-            rows = {
-                f"p{n}": {name: fill() for name, fill in fills.items()} | {"flag": draw.random() < 0.5, "n": n}
-                for n in range(first, first + 10_000)
-            }
-            call(owner, "POST", "/rows", {"put": rows})
-        for number, bodies in enumerate(zip(*map(shapes, fills))):
-            assert_even(add_analyst(owner, f"analyst{number}", 50), bodies, 200, rounds=20)
+    call(owner, "PUT", "/table", {"columns": columns, "epsilon": 0.001})
+    for first in range(0, 200_000, 10_000):
+        rows = {
+            f"p{n}": {name: fill() for name, fill in FILLS.items()} | {"flag": draw.random() < 0.5, "n": n}
+            for n in range(first, first + 10_000)
+        }
+        call(owner, "POST", "/rows", {"put": rows})
+
+
+def try_any_rows():
+    """Any request may fail once its rows are counted, and so be free. So no count's time may depend on them.
+
+    On some processors, a long search takes 8% less in a row's fourth column than in its first, whatever
+    they hold. The columns' order is no secret, so there are four tables, and each column has each place in one.
+    """
+    names = list(FILLS)
+    orders = [names[first:] + names[:first] for first in range(len(names))]
+    uneven = [(bodies, [[] for _ in orders]) for bodies in zip(*map(shapes, names))]
+    for _ in range(TRIES):
+        for at, order in enumerate(orders):
+            with TemporaryDirectory(dir=".") as folder, new_server(log=DEVNULL, DATA=folder) as (_, owner):
+                load_fills(owner, order)
+                for number, (bodies, tables) in enumerate(uneven):
+                    tables[at] += time_rounds(add_analyst(owner, f"analyst{number}", 50), bodies, 200, rounds=10)
+        uneven = [(bodies, tables) for bodies, tables in uneven if not are_even(*tables)]
+        if not uneven:
+            return
+    raise AssertionError([bodies[0] for bodies, _ in uneven])
 
 
 try_any_rows()
