@@ -6,35 +6,17 @@ import uuid
 import server/access_test { Customer }
 import server/request_search
 import server/scenarios {
-  Checkpoint, Reply, TestClient, anonymous, as_user, checkpoint, kill, power_loss, set_disk_fault,
-  start, stored_rows, wait,
+  Reply, TestClient, anonymous, as_user, checkpoint, kill, power_loss, set_disk_fault, start,
+  stored_rows, wait,
 }
 import server/two_worlds { Worlds }
 import ./columns { Definition }
 import ./samples { patient, patients_json }
-
-fn with_server(scene: fn()) {
-  scenarios.run(main, settings: ["OWNER_NAME=olive", "OWNER_PASSWORD=a long password"], scene)
-}
-
-fn log_in(name: Str) -> Reply {
-  anonymous()
-    .post("/login", json.object().put("name", name).put("password", "a long password").finish())
-}
-
-fn log_in_owner() -> TestClient { as_user("olive").with_login(log_in("olive")) }
-
-fn new_key(owner: TestClient, name: Str) -> Reply {
-  owner.post("/analysts/{name}/keys", `{"label":"laptop"}`)
-}
-
-fn using(key: Reply, name: Str) -> TestClient {
-  as_user(name).with_header("authorization", "Bearer {key.text_at("key")}")
-}
-
-fn add_analyst(owner: TestClient, name: Str, budget: Str) -> TestClient {
-  expect owner.put("/analysts/{name}", "\{\"budget\":{budget}}").status() == 200
-  using(new_key(owner, name), name)
+import ./scenes/helpers {
+  add_analyst, ask, bill, break_down, by_age, by_region, by_region_and_band, by_smoker, counts_in,
+  log_in, log_in_owner, new_key, of_cells, put_patient, put_patients, refusal, refused_breakdowns,
+  refused_predicates, set_up_six, set_up_table, spent, three_regions, times_counted, using,
+  with_field, with_min_size, with_server,
 }
 
 test "the owner grants a budget, and nobody else can" with scenarios {
@@ -264,30 +246,6 @@ test "an old session needs the password to create a key" with scenarios {
   })
 }
 
-// Defines the table, with one patient of each age from 0 to 99. Those of even ages are in the
-// north.
-fn set_up_table(epsilon: Str) -> TestClient {
-  owner = log_in_owner()
-  expect owner.put("/table", patients_json.replace("0.100", epsilon)).status() == 200
-  put_patients(owner, 0, 100)
-  owner
-}
-
-fn put_patients(owner: TestClient, from: Int, to: Int) {
-  var rows = json.object()
-  for n in from..to {
-    rows = rows.put("p{n}", patient(n % 100, if n % 2 == 0 { "north" } else { "south" }))
-  }
-
-  expect owner.post("/rows", json.object().object("put", rows).finish()).status() == 200
-}
-
-fn ask(analyst: TestClient, predicate: Str) -> Reply {
-  analyst.post("/counts", json.object().put("predicate", predicate).finish())
-}
-
-fn spent(analyst: TestClient) -> Text { analyst.get("/budget").json_at("spent") }
-
 // With an epsilon of 10 the noise is almost always 0, and it is with the tests' seed.
 test "a count is of the rows that the predicate selects now" with scenarios {
   with_server(() => {
@@ -385,10 +343,6 @@ test "a key that's revoked while its question is on its way spends nothing" with
     expect statuses == [204, 401] and times_counted(since) == 1
     expect owner.get("/analysts").json_at("analysts.0.spent") == "0.000"
   })
-}
-
-fn times_counted(since: Checkpoint) -> Int {
-  since.log_lines().count(line => line.contains("count rows"))
 }
 
 test "an exact count is kept until the table changes" with scenarios {
@@ -680,45 +634,6 @@ test "a question is free exactly when an equivalent one has been answered" (step
   })
 }
 
-// The six patients of the ticket for breakdowns.
-fn set_up_six(epsilon: Str) -> TestClient {
-  owner = log_in_owner()
-  expect owner.put("/table", three_regions(epsilon)).status() == 200
-  rows = json.object()
-    .put("p1", patient(10))
-    .put("p2", patient(18, "north", true))
-    .put("p3", patient(64))
-    .put("p4", patient(65, "south", true))
-    .put("p5", patient(70, "south", true))
-    .put("p6", patient(80))
-  expect owner.post("/rows", json.object().object("put", rows).finish()).status() == 200
-  owner
-}
-
-fn three_regions(epsilon: Str) -> Text {
-  patients_json.replace(`,"west"`, "").replace("0.100", epsilon)
-}
-
-fn break_down(analyst: TestClient, body: Str) -> Reply { analyst.post("/breakdowns", body) }
-
-// One field of each cell, as JSON.
-fn of_cells(reply: Reply, field: Str) -> List<Text> {
-  List.filled_by(reply.int_at("cells.size"), at => reply.json_at("cells.{at}.{field}"))
-}
-
-fn counts_in(reply: Reply) -> Text { of_cells(reply, "count").join(" ") }
-
-fn bill(reply: Reply) -> Text {
-  "{reply.json_at("charged")}, leaving {reply.json_at("remaining")}"
-}
-
-fn refusal(reply: Reply) -> Text { "{reply.status()} {reply.text_at("error")}" }
-
-const by_region_and_band = `{"by":[{"column":"region"},{"column":"age","cuts":[18,65]}]}`
-const by_region = `{"by":[{"column":"region"}]}`
-const by_smoker = `{"by":[{"column":"smoker"}]}`
-const by_age = `{"by":[{"column":"age"}]}`
-
 // These are the ticket's cases 1 to 3, 5 and 6.
 test "a breakdown costs one epsilon, and shares its answers with single counts" with scenarios {
   with_server(() => {
@@ -783,32 +698,6 @@ test "a breakdown costs one epsilon, and shares its answers with single counts" 
     expect bill(renewed) == "5.000, leaving 0.000"
   })
 }
-
-// The ticket's case 4, and some malformed bodies, each with its error's code.
-const refused_breakdowns: List<(Text, Text)> = [
-  (`{"by":[{"groups":["age >= 65","smoker"]}]}`, "overlapping_groups"),
-  (`{"predicate":"age < 18","by":[{"groups":["age >= 65","smoker"]}]}`, "overlapping_groups"),
-  (`{"by":[{"groups":["age > 100","age > 110"]}]}`, "overlapping_groups"),
-  (`{"by":[{"column":"age","cuts":[65,18]}]}`, "bad_breakdown"),
-  (`{"by":[{"column":"age","cuts":[18,18]}]}`, "bad_breakdown"),
-  (`{"by":[{"column":"age","cuts":[0]}]}`, "bad_breakdown"),
-  (`{"by":[{"column":"age","cuts":[121]}]}`, "bad_breakdown"),
-  (`{"by":[{"column":"age","cuts":[]}]}`, "bad_breakdown"),
-  (`{"by":[{"column":"age","cuts":[18.5]}]}`, "bad_breakdown"),
-  (`{"by":[{"column":"region","cuts":[1]}]}`, "bad_breakdown"),
-  (`{"by":[{"column":"height"}]}`, "bad_breakdown"),
-  (`{"by":[]}`, "bad_breakdown"),
-  (
-    `{"by":[{"column":"smoker"},{"column":"smoker"},{"column":"smoker"},{"column":"smoker"}]}`,
-    "bad_breakdown",
-  ),
-  (`{"by":[{"column":"age"},{"column":"age"}]}`, "bad_breakdown"),
-  (`{"by":[{"groups":["age > 60 or smoker"]}]}`, "bad_predicate"),
-  (`{}`, "bad_request"),
-  (`{"by":[{}]}`, "bad_request"),
-  (`{"by":[{"column":"age","cut":[18]}]}`, "unknown_name"),
-  (`{"predicate":null,"by":[{"column":"age"}]}`, "bad_request"),
-]
 
 test "a breakdown that's refused costs nothing, and is refused whatever the budget" with scenarios {
   budget = each("0", "10")
@@ -1024,13 +913,6 @@ test "a breakdown costs one epsilon exactly when one of its cells is new" (steps
     }
   })
 }
-
-// Adds a field to a breakdown's body. `value` is JSON.
-fn with_field(body: Str, name: Str, value: Str) -> Text {
-  "{body.trim_suffix("}")},\"{name}\":{value}}"
-}
-
-fn with_min_size(body: Str, min_size: Str) -> Text { with_field(body, "min_size", min_size) }
 
 fn shown(reply: Reply) -> Text { "[{counts_in(reply)}], omitting {reply.int_at("omitted")}" }
 
@@ -1318,17 +1200,6 @@ fn add_secret_patients(edit worlds: Worlds, owner: TestClient, analysts: [TestCl
 
   _ = owner.post("/rows", "\{}")  // This tells the owner the size and the version.
 }
-
-fn put_patient(owner: TestClient, id: Str, age: Int) -> Reply {
-  owner.post("/rows", json.object().object("put", json.object().put(id, patient(age))).finish())
-}
-
-const refused_predicates: List<Text> = [
-  "age >",
-  "height > 1",
-  `region = "nrth"`,
-  "age < 18 or smoker",
-]
 
 test "an analyst with no budget can't tell two tables apart" with scenarios {
   two_worlds.run(with_server, worlds => {
