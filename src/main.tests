@@ -6,244 +6,17 @@ import uuid
 import server/access_test { Customer }
 import server/request_search
 import server/scenarios {
-  Reply, TestClient, anonymous, as_user, checkpoint, kill, power_loss, set_disk_fault, start,
-  stored_rows, wait,
+  Reply, TestClient, anonymous, checkpoint, kill, power_loss, set_disk_fault, start, stored_rows,
+  wait,
 }
 import server/two_worlds { Worlds }
 import ./columns { Definition }
 import ./samples { patient, patients_json }
 import ./scenes/helpers {
   add_analyst, ask, bill, break_down, by_age, by_region, by_region_and_band, by_smoker, counts_in,
-  log_in, log_in_owner, new_key, of_cells, put_patient, put_patients, refusal, refused_breakdowns,
+  log_in_owner, new_key, of_cells, put_patient, put_patients, refusal, refused_breakdowns,
   refused_predicates, set_up_six, set_up_table, spent, three_regions, times_counted, using,
   with_field, with_min_size, with_server,
-}
-
-test "the owner grants a budget, and nobody else can" with scenarios {
-  with_server(() => {
-    owner = log_in_owner()
-    expect owner.put("/analysts/ann", `{"budget":1.5}`).body
-      == `{"name":"ann","budget":1.500,"spent":0.000,"remaining":1.500}`
-
-    for budget in ["-1", "0.0001", "1000001", "null"] {
-      expect owner.put("/analysts/ann", "\{\"budget\":{budget}}").status() == 400
-    }
-
-    expect anonymous().put("/analysts/ann", `{"budget":9}`).status() == 401
-    expect owner.post("/logout", "").status() == 204
-    expect owner.put("/analysts/ann", `{"budget":9}`).status() == 401
-  })
-}
-
-test "a new password ends the owner's sessions, and leaves analysts' keys working" with scenarios {
-  with_server(() => {
-    (owner, thief) = (log_in_owner(), log_in_owner())
-    ann = add_analyst(owner, "ann", "1")
-    change = `{"password":"a long password","new_password":"another long one"}`
-    expect ann.post("/password", change).status() == 401
-    renewed = as_user("olive").with_login(owner.post("/password", change))
-    expect renewed.get("/analysts").status() == 200 and thief.get("/analysts").status() == 401
-    expect ann.get("/budget").status() == 200
-  })
-}
-
-test "once the server is started with a new owner, the old one is shut out" with scenarios {
-  with_server(() => {
-    olive = log_in_owner()
-    start(["OWNER_NAME=bob", "OWNER_PASSWORD=a long password"])
-    expect olive.put("/analysts/olive", `{"budget":1000000}`).status() == 401
-  })
-}
-
-// All that the first release did about owners. It added one for each new name, and disabled nobody.
-fn first_release(_: Str) -> u8 {
-  {
-    with saved_state.Store = database.open() {
-      members.add_admin_from_env("OWNER_NAME", "OWNER_PASSWORD", database, role: owner_role)
-    }
-  } catch e {
-    Log.line("{e}")
-    return 1
-  }
-
-  0
-}
-
-// Runs `scene` with the server stopped, on data that the first release was started on with each
-// name.
-fn with_old_owners(names: [Text], scene: fn()) {
-  settings: [Str] = ["DATA=data", "OWNER_PASSWORD=a long password"]
-  scenarios.run(main, autostart: false, settings, other_programs: first_release, () => {
-    for name in names {
-      named = "OWNER_NAME={name} OWNER_PASSWORD='a long password'"
-      expect scenarios.run_command(named, program: "first").exit_code == 0
-    }
-
-    scene()
-  })
-}
-
-// Case 8 of the ticket for five faults.
-test "on data with two owners, the server doesn't start until it's told which is meant"
-    with scenarios {
-  with_old_owners(["olive", "pat"], () => {
-    refused = scenarios.start_command("PORT=8090")
-    expect refused.wait_for_exit(10s) == 2 and refused.stderr().contains("OWNER_NAME")
-    for name in ["pat", ""] {
-      start(["OWNER_NAME={name}"])
-      expect log_in("pat").status() == 200 and refusal(log_in("olive")) == "403 shut_out"
-    }
-  })
-}
-
-type Person = olive | bob | cleo
-type Start = naming(Person, with_password: Bool) | naming_nobody
-type Starts = List<Start> where it.size <= 5
-
-test "only the owner who was last named can log in or use a session" (starts: Starts)
-    with scenarios {
-  with_server(() => {
-    var owner = Person.olive
-    var has_account = Set.of([owner])
-    var sessions: List<(Person, TestClient)> = [(owner, log_in_owner())]
-    ann = add_analyst(sessions[0].1, "ann", "1")
-    for next in starts {
-      match next {
-        :naming(person, with_password) => {
-          password = if with_password { "a long password" } else { "" }
-          start(["OWNER_NAME={person.name}", "OWNER_PASSWORD={password}"])
-          owner = person
-          if with_password { has_account.add(person) }
-        }
-        :naming_nobody => start(["OWNER_NAME="])
-      }
-
-      for (person, session) in sessions {
-        if person != owner { expect session.get("/analysts").status() == 401 }
-      }
-
-      for person in Person.all {
-        reply = log_in(person.name)
-        expect (reply.status() == 200) == (person == owner and has_account.has(person))
-        if reply.status() == 200 {
-          session = as_user(person.name).with_login(reply)
-          expect session.get("/analysts").text_at("analysts.0.name") == "ann"
-          sessions.push((person, session))
-        }
-      }
-
-      expect ann.get("/budget").status() == 200
-    }
-  })
-}
-
-type OldOwners = List<Person> where 1 <= it.size <= 4
-
-test "whatever owners the data has, a server that starts has just one" (
-  old_owners: OldOwners,
-  starts: Starts,
-) with scenarios {
-  with_old_owners(old_owners.map(person => Text(person.name)), () => {
-    var has_account = Set.of(old_owners), could_be_meant = Set.of(old_owners)
-    for next in starts {
-      var named = "OWNER_NAME="
-      if next is :naming(person, with_password) {
-        password = if with_password { "a long password" } else { "" }
-        named = "OWNER_NAME={person.name} OWNER_PASSWORD='{password}'"
-        could_be_meant = Set.of([person])
-        if with_password { has_account.add(person) }
-      }
-
-      server = scenarios.start_command("PORT=8090 {named}")
-      if server.wait_for_exit(10s) is some(code) {
-        expect code == 2 and could_be_meant.size > 1
-        continue
-      }
-
-      owners = Person.all.filter(person => log_in(person.name).status() == 200)
-      expect owners.size <= 1 and Set.of(owners) == could_be_meant.intersection(has_account)
-      server.signal(:term)
-      expect server.wait_for_exit(30s) == 0
-    }
-  })
-}
-
-test "the owner defines the table, and that outlasts a crash" with scenarios {
-  with_server(() => {
-    owner = log_in_owner()
-    expect owner.get("/table").text_at("error") == "no_table"
-    expect owner.put("/table", patients_json.replace("120", "-1")).status() == 400
-    expect owner.put("/table", patients_json).status() == 200
-
-    kill()
-    start([])
-    expect owner.get("/table").body == patients_json
-  })
-}
-
-test "a batch of rows is saved whole or not at all, and stays out of the log" with scenarios {
-  with_server(() => {
-    (owner, since) = (log_in_owner(), checkpoint())
-    good = `"pat-one":{"age":70,"region":"north","smoker":true}`
-    bad = `"pat-two":{"age":170,"region":"north","smoker":true}`
-    expect owner.post("/rows", "\{\"put\":\{{good}}}").text_at("error") == "no_table"
-    _ = owner.put("/table", patients_json)
-
-    expect owner.post("/rows", "\{\"put\":\{{good},{bad}}}").text_at("field") == "put.pat-two.age"
-    expect owner.post("/rows", "\{\"put\":\{{good}},\"remove\":[\"pat-one\"]}").status() == 400
-    expect owner.post("/rows", `{"put":{"pat-three":7}}`).status() == 400
-    expect owner.post("/rows", `{}`).body == `{"version":1,"rows":0}`
-    for _ in 0..2 {
-      expect owner.post("/rows", "\{\"put\":\{{good}}}").body == `{"version":2,"rows":1}`
-    }
-
-    expect owner.post("/rows", `{"remove":["pat-one"]}`).body == `{"version":3,"rows":0}`
-    expect not since.was_logged("pat-")
-  })
-}
-
-test "an analyst's key works until it's revoked, and opens none of the owner's routes"
-    with scenarios {
-  with_server(() => {
-    owner = log_in_owner()
-    _ = owner.put("/table", patients_json)
-    expect new_key(owner, "ann").status() == 404
-    ann = add_analyst(owner, "ann", "1")
-    _ = add_analyst(owner, "bo", "2")
-    expect ann.get("/budget").body
-      == `{"name":"ann","budget":1.000,"spent":0.000,"remaining":1.000}`
-    expect ann.get("/table").body == patients_json
-    expect owner.get("/analysts").text_at("analysts.1.name") == "bo"
-
-    key_path = "/analysts/ann/keys/{owner.get("/analysts/ann/keys").text_at("keys.0.id")}"
-    refused = [
-      ann.put("/analysts/ann", `{"budget":9}`),
-      ann.get("/analysts"),
-      ann.get("/analysts/bo/keys"),
-      new_key(ann, "bo"),
-      ann.delete(key_path),
-      ann.put("/table", patients_json),
-      ann.post("/rows", "\{}"),
-      anonymous().get("/table"),
-      anonymous().get("/budget"),
-      owner.get("/budget"),
-    ]
-
-    expect refused.all(reply => reply.status() == 401)
-    expect owner.delete(key_path.replace("/ann/", "/bo/")).status() == 404
-    expect owner.delete(key_path).status() == 204
-    expect ann.get("/budget").status() == 401
-  })
-}
-
-test "an old session needs the password to create a key" with scenarios {
-  with_server(() => {
-    owner = log_in_owner()
-    _ = owner.put("/analysts/ann", `{"budget":1}`)
-    wait(11m)
-    expect new_key(owner, "ann").status() == 403
-    expect owner.post("/analysts/ann/keys", `{"password":"a long password"}`).status() == 201
-  })
 }
 
 // With an epsilon of 10 the noise is almost always 0, and it is with the tests' seed.

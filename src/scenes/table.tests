@@ -1,0 +1,38 @@
+// The owner's routes for the table: its definition and its rows.
+import server/scenarios { checkpoint, kill, start }
+import ../samples { patients_json }
+import ./helpers { log_in_owner, with_server }
+
+test "the owner defines the table, and that outlasts a crash" with scenarios {
+  with_server(() => {
+    owner = log_in_owner()
+    expect owner.get("/table").text_at("error") == "no_table"
+    expect owner.put("/table", patients_json.replace("120", "-1")).status() == 400
+    expect owner.put("/table", patients_json).status() == 200
+
+    kill()
+    start([])
+    expect owner.get("/table").body == patients_json
+  })
+}
+
+test "a batch of rows is saved whole or not at all, and stays out of the log" with scenarios {
+  with_server(() => {
+    (owner, since) = (log_in_owner(), checkpoint())
+    good = `"pat-one":{"age":70,"region":"north","smoker":true}`
+    bad = `"pat-two":{"age":170,"region":"north","smoker":true}`
+    expect owner.post("/rows", "\{\"put\":\{{good}}}").text_at("error") == "no_table"
+    _ = owner.put("/table", patients_json)
+
+    expect owner.post("/rows", "\{\"put\":\{{good},{bad}}}").text_at("field") == "put.pat-two.age"
+    expect owner.post("/rows", "\{\"put\":\{{good}},\"remove\":[\"pat-one\"]}").status() == 400
+    expect owner.post("/rows", `{"put":{"pat-three":7}}`).status() == 400
+    expect owner.post("/rows", `{}`).body == `{"version":1,"rows":0}`
+    for _ in 0..2 {
+      expect owner.post("/rows", "\{\"put\":\{{good}}}").body == `{"version":2,"rows":1}`
+    }
+
+    expect owner.post("/rows", `{"remove":["pat-one"]}`).body == `{"version":3,"rows":0}`
+    expect not since.was_logged("pat-")
+  })
+}
