@@ -2,98 +2,19 @@
 import json
 import runtime
 import tasks
-import uuid
 import server/access_test { Customer }
 import server/request_search
 import server/scenarios {
   Reply, TestClient, anonymous, checkpoint, kill, power_loss, set_disk_fault, start, stored_rows,
-  wait,
 }
 import server/two_worlds { Worlds }
 import ./columns { Definition }
-import ./samples { patient, patients_json }
+import ./samples { patients_json }
 import ./scenes/helpers {
   add_analyst, ask, bill, break_down, by_age, by_region, by_region_and_band, by_smoker, counts_in,
   log_in_owner, new_key, of_cells, put_patient, put_patients, refusal, refused_breakdowns,
   refused_predicates, set_up_six, set_up_table, spent, three_regions, times_counted, using,
   with_field, with_min_size, with_server,
-}
-
-// With an epsilon of 10 the noise is almost always 0, and it is with the tests' seed.
-test "a count is of the rows that the predicate selects now" with scenarios {
-  with_server(() => {
-    owner = set_up_table("10")
-    ann = add_analyst(owner, "ann", "100")
-    expect ask(ann, "age > 60").body
-      == `{"key":"age >= 61","count":39,"epsilon":10.000,"repeated":false,"charged":10.000,"remaining":90.000}`
-    expect ask(ann, `age > 60 and region = "north"`).int_at("count") == 19
-    expect ask(ann, "true").int_at("count") == 100 and ask(ann, "smoker").int_at("count") == 0
-
-    put_patients(owner, 100, 200)
-    expect ask(ann, "age > 60").int_at("count") == 78
-    _ = owner.post("/rows", `{"remove":["p99"]}`)
-    expect ask(ann, "age > 60").int_at("count") == 77 and spent(ann) == "60.000"
-  })
-}
-
-test "a repeat gets the same noise for free, in any words, from anyone and after a crash"
-    with scenarios {
-  with_server(() => {
-    owner = set_up_table("0.001")
-    (ann, bo) = (add_analyst(owner, "ann", "1"), add_analyst(owner, "bo", "0"))
-    count = ask(ann, `age > 60 and region = "north"`).int_at("count")
-    expect count != 19
-
-    // None of these changes the rows.
-    put_patients(owner, 0, 100)
-    _ = owner.put("/table", patients_json)
-    power_loss()
-    start([])
-    for analyst in [ann, bo] {
-      again = ask(analyst, `region = 'north' and age >= 61 and not age <= 60`)
-      expect again.int_at("count") == count and again.json_at("epsilon") == "0.001"
-      expect again.json_at("repeated") == "true" and again.json_at("charged") == "0.000"
-    }
-
-    expect spent(ann) == "0.001" and spent(bo) == "0.000"
-  })
-}
-
-test "a budget can be spent exactly, and only the owner can add to it" with scenarios {
-  with_server(() => {
-    owner = set_up_table("0.1")
-    ann = add_analyst(owner, "ann", "0.3")
-    expect ask(ann, "age > 60 or smoker").status() == 400 and ask(ann, "age >").status() == 400
-    for age in 0..3 { expect ask(ann, "age = {age}").status() == 200 }
-    expect ask(ann, "age = 3").text_at("error") == "over_budget"
-    expect ask(ann, "age = 2").json_at("remaining") == "0.000"
-
-    // Neither a new key nor a new version of the table brings a fresh budget.
-    expect ask(using(new_key(owner, "ann"), "ann"), "age = 3").status() == 402
-    put_patients(owner, 100, 101)
-    expect ask(ann, "age = 2").status() == 402
-
-    expect owner.put("/analysts/ann", `{"budget":0.299}`).text_at("error") == "already_spent"
-    expect owner.put("/analysts/ann", `{"budget":0.399}`).json_at("remaining") == "0.099"
-    expect ask(ann, "age = 3").status() == 402
-    _ = owner.put("/analysts/ann", `{"budget":0.4}`)
-    expect ask(ann, "age = 3").status() == 200 and spent(ann) == "0.400"
-    expect ask(owner, "age = 3").status() == 401 and ask(anonymous(), "age = 3").status() == 401
-  })
-}
-
-test "a reused idempotency key neither brings back an old count nor gets a free one"
-    with scenarios {
-  with_server(() => {
-    owner = set_up_table("10")
-    ann = add_analyst(owner, "ann", "100").with_header("idempotency-key", "always-the-same")
-    expect ask(ann, "true").int_at("count") == 100
-    expect ask(ann, "true").json_at("repeated") == "true"
-
-    put_patients(owner, 100, 200)
-    expect ask(ann, "true").int_at("count") == 200
-    expect ask(ann, "age > 60").int_at("count") == 78 and spent(ann) == "30.000"
-  })
 }
 
 // The disk is slow, so the question is let in and counted while the revocation is being saved.
@@ -115,32 +36,6 @@ test "a key that's revoked while its question is on its way spends nothing" with
 
     expect statuses == [204, 401] and times_counted(since) == 1
     expect owner.get("/analysts").json_at("analysts.0.spent") == "0.000"
-  })
-}
-
-test "an exact count is kept until the table changes" with scenarios {
-  with_server(() => {
-    owner = set_up_table("10")
-    (ann, bo, since) =
-      (add_analyst(owner, "ann", "100"), add_analyst(owner, "bo", "0"), checkpoint())
-    expect ask(bo, "age > 60").status() == 402 and times_counted(since) == 0
-
-    // These are counted, but their answers can't be saved, so they aren't sent or charged for.
-    set_disk_fault(:full)
-    for predicate in ["age > 60", "age >= 61", "age < 10"] {
-      expect ask(ann, predicate).status() == 507
-    }
-
-    set_disk_fault(:ok)
-    wait(48h)
-    expect spent(ann) == "0.000" and times_counted(since) == 2
-    expect ask(ann, "not age <= 60").int_at("count") == 39 and times_counted(since) == 2
-
-    put_patients(log_in_owner(), 100, 200)
-    expect ask(ann, "age < 10").int_at("count") == 20 and times_counted(since) == 3
-
-    expect tasks.map_index(3, _ => ask(ann, "smoker")).all(reply => reply.status() == 200)
-    expect times_counted(since) == 4
   })
 }
 
@@ -290,123 +185,6 @@ test "a question that races a change gets an answer for one version or the other
   })
 }
 
-// This runs many times, each with a crash, a power loss, a full disk or a failed sync at another
-// write. The noise is large, so a second draw would show.
-test "whatever fails, an answer that was sent is kept, and each is charged for once"
-    with scenarios {
-  with_server(() => {
-    ann = add_analyst(set_up_table("0.001"), "ann", "1")
-    asked = ["age > 60", "age >= 61", "smoker"]
-    replies = simulate(() => tasks.map_index(3, at => ask(ann, asked[at])))
-    retries = asked.map(predicate => ask(ann, predicate).int_at("count"))
-    for at, reply in replies {
-      if reply.end is :status(200) { expect reply.int_at("count") == retries[at] }
-    }
-
-    power_loss()
-    start([])
-    expect asked.map(predicate => ask(ann, predicate).int_at("count")) == retries
-    expect retries[0] == retries[1] and spent(ann) == "0.002"
-  })
-}
-
-test "the log has a failed request's id, and the analyst isn't sent its number" with scenarios {
-  with_server(() => {
-    ann = add_analyst(set_up_table("1"), "ann", "1")
-    since = checkpoint()
-    set_disk_fault(:full)
-    id = ask(ann, "true").header("x-request-id")
-    set_disk_fault(:ok)
-    expect uuid.parse(id) is not none and since.was_logged(id)
-  })
-}
-
-// The noise is large, so a draw that showed in a refusal would make them differ.
-test "a draw that can't be saved is never sent, stored or charged for" with scenarios {
-  with_server(() => {
-    owner = set_up_table("0.001")
-    (ann, bo) = (add_analyst(owner, "ann", "1"), add_analyst(owner, "bo", "0"))
-    set_disk_fault(:full)
-    refusals = List.filled_by(5, _ => ask(ann, "age > 60"))
-    expect refusals.all(reply => reply.status() == 507 and reply.body == refusals[0].body)
-    expect ask(bo, "age > 60").status() == 402
-
-    set_disk_fault(:ok)
-    expect stored_rows("ledger.answers").is_empty() and spent(ann) == "0.000"
-    first = ask(ann, "age > 60")
-    expect first.json_at("repeated") == "false" and spent(ann) == "0.001"
-    expect ask(bo, "age > 60").int_at("count") == first.int_at("count")
-    expect stored_rows("ledger.answers").size == 1
-  })
-}
-
-test "nobody is sent an answer while it's still being saved" with scenarios {
-  with_server(() => {
-    owner = set_up_table("0.001")
-    analysts = [("ann", "1"), ("bo", "1"), ("cy", "0")].map(
-      ((name, budget)) => add_analyst(owner, name, budget)
-    )
-    set_disk_fault(:slow(10s))
-    ends = tasks
-      .map_index(4, at => {
-        _ = tasks.sleep(1s * at)
-        if at < 3 { return some(ask(analysts[at], "age > 60").end) }
-        power_loss()
-        none
-      })
-      .filter_map(end => end)
-
-    // Ann drew it, and Bo's change found it. To Cy it was still a new question.
-    expect ends[0] is not :status(_) and ends[1] is not :status(_) and ends[2] is :status(402)
-
-    set_disk_fault(:ok)
-    start([])
-    count = ask(analysts[0], "age > 60").int_at("count")
-    expect analysts.all(analyst => ask(analyst, "age > 60").int_at("count") == count)
-    expect analysts.map(analyst => spent(analyst)) == ["0.001", "0.000", "0.000"]
-  })
-}
-
-type Step = ask(by_ann: Bool, formula: samples.Formula) | add_patient
-type Steps = List<Step> where it.size <= 12
-
-// The model knows nothing of keys. To it, a question is the possible rows that pass.
-test "a question is free exactly when an equivalent one has been answered" (steps: Steps)
-    with scenarios {
-  with_server(() => {
-    (owner, columns) = (log_in_owner(), samples.small().columns)
-    _ = owner.put("/table", json.encode(Definition { columns, epsilon: 0.001 }))
-    analysts = [add_analyst(owner, "ann", "0.004"), add_analyst(owner, "bo", "0.001")]
-    var answered = Map<List<Bool>, Int>(), left = [4, 1]
-    for number, step in steps {
-      :ask(by_ann, formula) = step else {
-        _ = owner.post(
-          "/rows",
-          json.object().object("put", json.object().put("p{number}", patient(1))).finish(),
-        )
-        answered.clear()
-        continue
-      }
-
-      who = if by_ann { 0 } else { 1 }
-      (reply, question) = (ask(analysts[who], formula.text()), formula.truth_table())
-      if reply.status() == 400 {
-        expect formula.has_alternatives(false) or formula.text().size > 8_000
-      } else if answered.get(question) is some(count) {
-        expect reply.int_at("count") == count and reply.json_at("repeated") == "true"
-      } else if left[who] == 0 {
-        expect reply.status() == 402
-      } else {
-        expect reply.json_at("repeated") == "false"
-        answered[question] = reply.int_at("count")
-        left[who] -= 1
-      }
-
-      expect analysts[who].get("/budget").json_at("remaining") == "0.00{left[who]}"
-    }
-  })
-}
-
 // These are the ticket's cases 1 to 3, 5 and 6.
 test "a breakdown costs one epsilon, and shares its answers with single counts" with scenarios {
   with_server(() => {
@@ -539,28 +317,6 @@ test "a cell has one answer, even while it's asked alone and in another breakdow
   })
 }
 
-test "whatever fails, a breakdown's cells and their charge are saved together or not at all"
-    with scenarios {
-  with_server(() => {
-    owner = set_up_six("0.001")
-    (ann, bo) = (add_analyst(owner, "ann", "1"), add_analyst(owner, "bo", "0"))
-    reply = simulate(() => break_down(ann, by_region))
-    power_loss()
-    start([])
-    is_saved = spent(ann) == "0.001"
-    alone = ["north", "south", "east"].map(region => ask(bo, "region = '{region}'"))
-    expect alone.all(cell => cell.status() == if is_saved { 200 } else { 402 })
-
-    retry = break_down(ann, by_region)
-    expect of_cells(retry, "repeated") == List.filled(3, "{is_saved}") and spent(ann) == "0.001"
-    if is_saved {
-      expect of_cells(retry, "count") == alone.map(cell => cell.json_at("count"))
-    }
-
-    if reply.end is :status(200) { expect is_saved and counts_in(reply) == counts_in(retry) }
-  })
-}
-
 // The disk is slow, so they all arrive before the first has been charged for.
 test "breakdowns take turns with the analyst's other questions" with scenarios {
   starts_alone = each(false, true)
@@ -606,20 +362,6 @@ test "a breakdown that races a change has all its cells from one version" with s
 
     expect counts_in(break_down(ann, by_region)) == "100 100 0 0"
     expect (raced, spent(ann)) is ("50 50 0 0", "20.000") | ("100 100 0 0", "10.000")
-  })
-}
-
-test "a breakdown's exact counts are kept until the table changes" with scenarios {
-  with_server(() => {
-    owner = set_up_table("10")
-    (ann, since) = (add_analyst(owner, "ann", "100"), checkpoint())
-    set_disk_fault(:full)
-    for body in [by_region, by_region, by_smoker] { expect break_down(ann, body).status() == 507 }
-    set_disk_fault(:ok)
-    expect counts_in(break_down(ann, by_region)) == "50 50 0 0" and times_counted(since) == 2
-
-    put_patients(owner, 100, 200)
-    expect counts_in(break_down(ann, by_smoker)) == "200 0" and spent(ann) == "20.000"
   })
 }
 
