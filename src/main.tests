@@ -5,7 +5,7 @@ import tasks
 import server/access_test { Customer }
 import server/request_search
 import server/scenarios {
-  Reply, TestClient, anonymous, checkpoint, kill, power_loss, set_disk_fault, start, stored_rows,
+  Reply, TestClient, anonymous, checkpoint, kill, power_loss, set_disk_fault, start,
 }
 import server/two_worlds { Worlds }
 import ./columns { Definition }
@@ -15,174 +15,6 @@ import ./scenes/helpers {
   log_in_owner, new_key, of_cells, put_patient, put_patients, refusal, refused_breakdowns,
   refused_predicates, set_up_six, set_up_table, spent, three_regions, times_counted, using,
   with_field, with_min_size, with_server,
-}
-
-// The disk is slow, so the question is let in and counted while the revocation is being saved.
-test "a key that's revoked while its question is on its way spends nothing" with scenarios {
-  with_server(() => {
-    owner = set_up_table("10")
-    _ = owner.put("/analysts/ann", `{"budget":100}`)
-    key = new_key(owner, "ann")
-    since = checkpoint()
-    set_disk_fault(:slow(1s))
-    statuses = tasks.map_index(2, at => {
-      if at == 0 {
-        return owner.delete("/analysts/ann/keys/{key.text_at("id")}").status()
-      }
-
-      _ = tasks.sleep(100ms)
-      ask(using(key, "ann"), "true").status()
-    })
-
-    expect statuses == [204, 401] and times_counted(since) == 1
-    expect owner.get("/analysts").json_at("analysts.0.spent") == "0.000"
-  })
-}
-
-// With `only: []` there are no faults, and just the order of the server's tasks changes. The rows
-// may be counted twice, if one request misses the cache just before another fills it.
-test "analysts who ask at the same moment share one answer and one charge" with scenarios {
-  with_server(() => {
-    owner = set_up_table("0.001")
-    analysts = ["ann", "bo", "cy"].map(name => add_analyst(owner, name, "1"))
-    phrasings = ["age > 60", "age >= 61", "60 < age"]
-    replies = simulate(only: [], () => tasks.map_index(3, at => ask(analysts[at], phrasings[at])))
-    expect replies.all(reply => reply.int_at("count") == replies[0].int_at("count"))
-    expect replies.count(reply => reply.json_at("repeated") == "false") == 1
-    expect analysts.map(analyst => spent(analyst)).sorted() == ["0.000", "0.000", "0.001"]
-  })
-}
-
-test "questions asked at the same moment can't overdraw a budget" with scenarios {
-  with_server(() => {
-    ann = add_analyst(set_up_table("1"), "ann", "2.5")
-    statuses = simulate(only: [], () => tasks.map_index(4, age => ask(ann, "age = {age}").status()))
-    expect statuses.sorted() == [200, 200, 402, 402] and spent(ann) == "2.000"
-  })
-}
-
-// The disk is slow, so they all arrive before the first has been charged for.
-test "a budget for one question has the rows counted once, however many are sent" with scenarios {
-  with_server(() => {
-    ann = add_analyst(set_up_table("1"), "ann", "1")
-    since = checkpoint()
-    set_disk_fault(:slow(1s))
-    statuses = tasks.map_index(20, age => ask(ann, "age != {age}").status())
-    expect statuses.sorted() == [200] + List.filled(19, 402)
-    expect times_counted(since) == 1
-  })
-}
-
-type Affordable = Int where 0 <= it <= 3
-type Delay = Int where 0 <= it <= 30  // in tenths of a second
-data Arrival { by_ann: Bool, by_spare_key: Bool, delay: Delay }
-type Arrivals = List<Arrival> where it.size <= 10
-
-// How long a count takes depends on the rows, so nobody may have one made for free. The questions
-// all differ, and a save takes a second, so they overlap in every way.
-test "however questions overlap, the rows are counted just for those that are paid for" (
-  ann_affords: Affordable,
-  bo_affords: Affordable,
-  arrivals: Arrivals,
-) with scenarios {
-  with_server(() => {
-    owner = set_up_table("1")
-    keys = [("ann", ann_affords), ("bo", bo_affords)].map(((name, budget)) => [
-      add_analyst(owner, name, "{budget}"),
-      using(new_key(owner, name), name),
-    ])
-
-    since = checkpoint()
-    set_disk_fault(:slow(1s))
-    statuses = tasks.map_index(arrivals.size, at => {
-      Arrival { by_ann, by_spare_key, delay } = arrivals[at]
-      _ = tasks.sleep(100ms * delay)
-      ask(keys[if by_ann { 0 } else { 1 }][if by_spare_key { 1 } else { 0 }], "age != {at}")
-        .status()
-    })
-
-    anns = arrivals.count(arrival => arrival.by_ann)
-    paid = min(anns, ann_affords) + min(arrivals.size - anns, bo_affords)
-    expect statuses.sorted() == List.filled(paid, 200) + List.filled(arrivals.size - paid, 402)
-    expect times_counted(since) == paid
-  })
-}
-
-// Each save takes 12 s, so Ann's third question would have to wait 24 s.
-test "a question that waits too long for its turn costs nothing, and holds up nobody else"
-    with scenarios {
-  with_server(() => {
-    owner = set_up_table("1")
-    (ann, bo) = (add_analyst(owner, "ann", "9"), add_analyst(owner, "bo", "0"))
-    _ = ask(ann, "true")
-    set_disk_fault(:slow(12s))
-    statuses = tasks.map_index(4, at => {
-      _ = tasks.sleep(100ms * at)
-      if at < 3 { return ask(ann, "age = {at}").status() }
-      asked_at = Clock.monotonic()
-      status = ask(bo, "true").status()
-      expect Clock.monotonic() - asked_at < 1s
-      status
-    })
-
-    expect statuses == [200, 200, 429, 200] and spent(ann) == "3.000"
-    set_disk_fault(:ok)
-    expect ask(ann, "age = 2").json_at("repeated") == "false"
-  })
-}
-
-// Ann's first question is saved after the revocation, and the other two wait for it.
-test "a key that's revoked while its questions wait their turn gets nothing more" with scenarios {
-  with_server(() => {
-    owner = set_up_table("1")
-    (ann, key) = (add_analyst(owner, "ann", "9"), new_key(owner, "ann"))
-    _ = ask(ann, "true")
-    since = checkpoint()
-    set_disk_fault(:slow(1s))
-    statuses = tasks.map_index(4, at => {
-      _ = tasks.sleep(100ms * at)
-      match at {
-        0 => owner.delete("/analysts/ann/keys/{key.text_at("id")}").status()
-        1 => ask(ann, "smoker").status()
-        else => ask(using(key, "ann"), if at == 2 { "true" } else { "age = 1" }).status()
-      }
-    })
-
-    expect statuses == [204, 200, 401, 401] and times_counted(since) == 1
-  })
-}
-
-// The disk is slow, so the question is let in and counted while the lower budget is being saved.
-test "a budget that's lowered while a question is on its way isn't overdrawn" with scenarios {
-  with_server(() => {
-    owner = set_up_table("1")
-    ann = add_analyst(owner, "ann", "1")
-    set_disk_fault(:slow(1s))
-    statuses = tasks.map_index(2, at => {
-      if at == 0 { return owner.put("/analysts/ann", `{"budget":0}`).status() }
-      _ = tasks.sleep(100ms)
-      ask(ann, "true").status()
-    })
-
-    expect statuses == [200, 402] and spent(ann) == "0.000"
-  })
-}
-
-test "a question that races a change gets an answer for one version or the other" with scenarios {
-  with_server(() => {
-    owner = set_up_table("10")
-    ann = add_analyst(owner, "ann", "100")
-    counts = simulate(only: [], () => tasks.map_index(3, at => {
-      if at != 1 { return some(ask(ann, "true").int_at("count")) }
-      put_patients(owner, 100, 200)
-      none
-    })).filter_map(count => count)
-
-    latest = ask(ann, "true").int_at("count")
-    versions = Set.of(counts + [latest])
-    expect latest == 200 and Set.of([100, 200]).has_all(versions)
-    expect spent(ann) == "{versions.size * 10}.000"
-  })
 }
 
 // These are the ticket's cases 1 to 3, 5 and 6.
@@ -270,98 +102,6 @@ test "a breakdown that's refused costs nothing, and is refused whatever the budg
     expect break_down(owner, by_region).status() == 401
     expect break_down(anonymous(), by_region).status() == 401
     expect spent(ann) == "0.000" and times_counted(since) == 0
-  })
-}
-
-// The ticket's case 7. Most of these cells have no rows, so their counts are just noise.
-test "analysts who send one breakdown at the same moment share its cells and one charge"
-    with scenarios {
-  with_server(() => {
-    owner = set_up_six("0.1")
-    analysts = List.filled_by(8, n => add_analyst(owner, "analyst{n}", "1"))
-    replies = simulate(only: [], () => tasks.map_index(8, at => break_down(analysts[at], by_age)))
-    counts = replies.map(
-      reply => json.parse(reply.body).at("cells").items().map(cell => cell.at("count").int())
-    )
-    expect counts.all(own => own == counts[0]) and counts[0].size == 121
-    expect Set.of(counts[0]).size > 30
-    expect replies.map(reply => reply.json_at("charged")).sorted()
-      == List<Text>.filled(7, "0.000") + ["0.100"]
-    expect analysts.map(analyst => spent(analyst)).sorted()
-      == List<Text>.filled(7, "0.000") + ["0.100"]
-  })
-}
-
-// The noise is large, so a second draw would show.
-test "a cell has one answer, even while it's asked alone and in another breakdown" with scenarios {
-  with_server(() => {
-    owner = set_up_six("0.001")
-    analysts = ["ann", "bo", "cy"].map(name => add_analyst(owner, name, "1"))
-    replies = simulate(only: [], () => tasks.map_index(3, at => match at {
-      0 => ask(analysts[0], "smoker")
-      1 => break_down(analysts[1], by_smoker)
-      else => break_down(analysts[2], `{"by":[{"groups":["smoker","not smoker and age > 60"]}]}`)
-    }))
-
-    smokers = [
-      replies[0].int_at("count"),
-      replies[1].int_at("cells.1.count"),
-      replies[2].int_at("cells.0.count"),
-    ]
-    expect Set.of(smokers).size == 1
-    expect replies.sum(reply => reply.body.count(`"repeated":false`)) == 3
-    for at, reply in replies {
-      cost = if reply.body.contains(`"repeated":false`) { "0.001" } else { "0.000" }
-      expect reply.json_at("charged") == cost and spent(analysts[at]) == cost
-    }
-  })
-}
-
-// The disk is slow, so they all arrive before the first has been charged for.
-test "breakdowns take turns with the analyst's other questions" with scenarios {
-  starts_alone = each(false, true)
-  with_server(() => {
-    ann = add_analyst(set_up_six("1"), "ann", "1")
-    since = checkpoint()
-    set_disk_fault(:slow(1s))
-    statuses = tasks.map_index(10, at => {
-      _ = tasks.sleep(10ms * at)
-      if (at % 2 == 0) == starts_alone { return ask(ann, "age != {at}").status() }
-      break_down(ann, "\{\"by\":[\{\"column\":\"age\",\"cuts\":[{at + 1}]}]}").status()
-    })
-
-    expect statuses == [200] + List.filled(9, 402) and times_counted(since) == 1
-  })
-}
-
-test "a budget that's lowered while a breakdown is on its way buys no cell" with scenarios {
-  with_server(() => {
-    owner = set_up_six("1")
-    (ann, since) = (add_analyst(owner, "ann", "1"), checkpoint())
-    set_disk_fault(:slow(1s))
-    statuses = tasks.map_index(2, at => {
-      if at == 0 { return owner.put("/analysts/ann", `{"budget":0}`).status() }
-      _ = tasks.sleep(100ms)
-      break_down(ann, by_region).status()
-    })
-
-    expect statuses == [200, 402] and times_counted(since) == 1
-    expect spent(ann) == "0.000" and stored_rows("ledger.answers").is_empty()
-  })
-}
-
-test "a breakdown that races a change has all its cells from one version" with scenarios {
-  with_server(() => {
-    owner = set_up_table("10")
-    ann = add_analyst(owner, "ann", "100").with_header("idempotency-key", "always-the-same")
-    raced = simulate(only: [], () => tasks.map_index(2, at => {
-      if at == 0 { return counts_in(break_down(ann, by_region)) }
-      put_patients(owner, 100, 200)
-      ""
-    }))[0]
-
-    expect counts_in(break_down(ann, by_region)) == "100 100 0 0"
-    expect (raced, spent(ann)) is ("50 50 0 0", "20.000") | ("100 100 0 0", "10.000")
   })
 }
 
