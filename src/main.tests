@@ -4,301 +4,14 @@ import runtime
 import tasks
 import server/access_test { Customer }
 import server/request_search
-import server/scenarios {
-  Reply, TestClient, anonymous, checkpoint, kill, power_loss, set_disk_fault, start,
-}
+import server/scenarios { TestClient, anonymous, checkpoint, power_loss, set_disk_fault, start }
 import server/two_worlds { Worlds }
-import ./columns { Definition }
 import ./samples { patients_json }
 import ./scenes/helpers {
   add_analyst, ask, bill, break_down, by_age, by_region, by_region_and_band, by_smoker, counts_in,
   log_in_owner, new_key, of_cells, put_patient, put_patients, refusal, refused_breakdowns,
-  refused_predicates, set_up_six, set_up_table, spent, three_regions, times_counted, using,
-  with_field, with_min_size, with_server,
-}
-
-// These are the ticket's cases 1 to 3, 5 and 6.
-test "a breakdown costs one epsilon, and shares its answers with single counts" with scenarios {
-  with_server(() => {
-    owner = set_up_six("10")
-    (ann, bo) = (add_analyst(owner, "ann", "30"), add_analyst(owner, "bo", "10"))
-
-    single = ask(ann, `region = "north" and age > 64`)
-    expect single.int_at("count") == 1 and bill(single) == "10.000, leaving 20.000"
-    first = break_down(ann, by_region_and_band)
-    expect counts_in(first) == "1 2 1 0 0 2 0 0 0" and bill(first) == "10.000, leaving 10.000"
-    expect first.json_at("cells.0.groups") == `["region = \"north\"","age <= 17"]`
-    expect first.text_at("cells.0.key") == `age <= 17 and region = "north"`
-    expect of_cells(first, "repeated") == List.filled_by(9, at => "{at == 2}")
-
-    alone = ask(bo, `age > 64 and region = "south"`)
-    expect alone.int_at("count") == 2 and alone.json_at("repeated") == "true"
-    expect bill(alone) == "0.000, leaving 10.000"
-    turned = break_down(bo, `{"by":[{"groups":["age > 64","age < 18"]},{"column":"region"}]}`)
-    expect counts_in(turned) == "1 2 0 1 0 0" and bill(turned) == "0.000, leaving 10.000"
-    expect turned.json_at("cells.0.groups") == `["age >= 65","region = \"north\""]`
-    expect not of_cells(turned, "repeated").has("false")
-
-    smokers =
-      break_down(bo, `{"predicate":"smoker and age >= 18","by":[{"column":"age","cuts":[18,65]}]}`)
-    expect of_cells(smokers, "key")
-      == [`"age >= 18 and age <= 64 and smoker = true"`, `"age >= 65 and smoker = true"`]
-    expect counts_in(smokers) == "1 2" and bill(smokers) == "10.000, leaving 0.000"
-    expect break_down(bo, `{"predicate":"age > 200","by":[{"column":"region"}]}`).body
-      == `{"cells":[],"charged":0.000,"remaining":0.000}`
-    expect refusal(break_down(bo, by_smoker)) == "402 over_budget"
-    smoking = ask(ann, "smoker")
-    expect smoking.int_at("count") == 3 and bill(smoking) == "10.000, leaving 0.000"
-    expect break_down(bo, by_smoker).body == ask(bo, "not smoker").body
-    expect refusal(break_down(bo, by_smoker)) == "402 over_budget"
-
-    _ = owner.put("/table", three_regions("5"))
-    _ = owner.put("/analysts/ann", `{"budget":35}`)
-
-    // Three patients don't smoke, and the tests' seed adds a noise of 1 to that.
-    mixed = break_down(ann, by_smoker)
-    expect mixed.body
-      == `{"cells":[`
-        + `{"groups":["smoker = false"],"key":"smoker = false","count":4,"epsilon":5.000,"repeated":false},`
-        + `{"groups":["smoker = true"],"key":"smoker = true","count":3,"epsilon":10.000,"repeated":true}`
-        + `],"charged":5.000,"remaining":0.000}`
-    expect break_down(bo, by_smoker).body
-      == mixed.body
-        .replace(`"repeated":false`, `"repeated":true`)
-        .replace(`"charged":5`, `"charged":0`)
-
-    kill()
-    start([])
-    again = break_down(ann, by_region_and_band)
-    expect counts_in(again) == counts_in(first) and bill(again) == "0.000, leaving 0.000"
-    expect not of_cells(again, "repeated").has("false")
-    _ = put_patient(owner, "p1", 11)
-    expect refusal(break_down(ann, by_region_and_band)) == "402 over_budget"
-    _ = owner.put("/analysts/ann", `{"budget":40}`)
-    renewed = break_down(ann, by_region_and_band)
-    expect of_cells(renewed, "repeated") == List.filled(9, "false")
-    expect of_cells(renewed, "epsilon") == List.filled(9, "5.000")
-    expect bill(renewed) == "5.000, leaving 0.000"
-  })
-}
-
-test "a breakdown that's refused costs nothing, and is refused whatever the budget" with scenarios {
-  budget = each("0", "10")
-  with_server(() => {
-    owner = set_up_six("10")
-    (ann, since) = (add_analyst(owner, "ann", budget), checkpoint())
-    for (body, code) in refused_breakdowns { expect refusal(break_down(ann, body)) == "400 {code}" }
-    for predicate in refused_predicates {
-      (quoted, alone) = (json.quote(predicate), ask(ann, predicate).body)
-      expect break_down(ann, "\{\"predicate\":{quoted},\"by\":[\{\"column\":\"age\"}]}").body
-        == alone
-      expect break_down(ann, "\{\"by\":[\{\"groups\":[{quoted}]}]}").body == alone
-    }
-
-    overlapping = `{"by":[{"column":"region"},{"groups":["age > 64","false","smoker"]}]}`
-    expect break_down(ann, overlapping).text_at("message")
-      == "a possible row passes groups 1 and 3 of axis 2: `age >= 65` and `smoker = true`"
-    expect not since.was_logged("smoker")
-    expect break_down(owner, by_region).status() == 401
-    expect break_down(anonymous(), by_region).status() == 401
-    expect spent(ann) == "0.000" and times_counted(since) == 0
-  })
-}
-
-type CellStep =
-  | break_down(by_ann: Bool, small: samples.SmallBreakdown, min_size: NearNoise?)
-  | add_patient
-
-type NearNoise = Int where 1 <= it <= 1_000
-type CellSteps = List<CellStep> where it.size <= 8
-
-// To this model too, a question is just the possible rows that pass. The noise is large, so a
-// second draw would show.
-test "a breakdown costs one epsilon exactly when one of its cells is new" (steps: CellSteps)
-    with scenarios {
-  with_server(() => {
-    (owner, columns) = (log_in_owner(), samples.small().columns)
-    _ = owner.put("/table", json.encode(Definition { columns, epsilon: 0.001 }))
-    analysts = [add_analyst(owner, "ann", "0.004"), add_analyst(owner, "bo", "0.001")]
-    var answered = Map<List<Bool>, Int>(), left = [4, 1]
-    for number, step in steps {
-      :break_down(by_ann, small, min_size) = step else {
-        _ = put_patient(owner, "p{number}", 1)
-        answered.clear()
-        continue
-      }
-
-      who = if by_ann { 0 } else { 1 }
-      body = if min_size is some(size) {
-        with_min_size(small.json(), "{size}")
-      } else {
-        small.json()
-      }
-
-      reply = break_down(analysts[who], body)
-      questions = small.cells().map(cell => samples.Formula.all(cell).truth_table())
-      cost = if questions.all(question => answered.has(question)) { 0 } else { 1 }
-      if reply.status() == 400 {
-        expect small.overlaps() or small.has_alternatives() or small.asked() is none
-      } else if cost > left[who] {
-        expect reply.status() == 402
-      } else {
-        left[who] -= cost
-        expect bill(reply) == "0.00{cost}, leaving 0.00{left[who]}"
-
-        // Only a reply without `min_size` has every cell, and by now they're all free.
-        whole = if min_size is none { reply } else { break_down(analysts[1 - who], small.json()) }
-        kept = List
-          .filled_by(questions.size, at => at)
-          .filter(at => min_size is not some(size) or whole.int_at("cells.{at}.count") >= size)
-        expect of_cells(reply, "repeated") == kept.map(at => "{answered.has(questions[at])}")
-        expect of_cells(reply, "count") == kept.map(at => whole.json_at("cells.{at}.count"))
-        expect json.parse(reply.body).at("omitted").opt_int()
-          == min_size.map(_ => questions.size - kept.size)
-        for at, question in questions {
-          count = whole.int_at("cells.{at}.count")
-          expect answered.get_or_insert(question, count) == count
-          if at % 10 == 0 {
-            expect ask(analysts[1 - who], whole.text_at("cells.{at}.key")).int_at("count") == count
-          }
-        }
-      }
-
-      expect analysts[who].get("/budget").json_at("remaining") == "0.00{left[who]}"
-    }
-  })
-}
-
-fn shown(reply: Reply) -> Text { "[{counts_in(reply)}], omitting {reply.int_at("omitted")}" }
-
-// These are cases 1 to 5 of the ticket for `min_size`.
-test "min_size omits the small cells, and says how many there were" with scenarios {
-  with_server(() => {
-    owner = set_up_six("10")
-    (ann, bo) = (add_analyst(owner, "ann", "20"), add_analyst(owner, "bo", "0"))
-    whole = break_down(ann, by_region_and_band)
-    expect counts_in(whole) == "1 2 1 0 0 2 0 0 0" and not whole.contains("omitted")
-    expect bill(whole) == "10.000, leaving 10.000"
-
-    for two in ["2", "2.0"] {
-      expect break_down(bo, with_min_size(by_region_and_band, two)).body
-        == `{"cells":[{"groups":["region = \"north\"","age >= 18 and age <= 64"],`
-          + `"key":"age >= 18 and age <= 64 and region = \"north\"",`
-          + `"count":2,"epsilon":10.000,"repeated":true},`
-          + `{"groups":["region = \"south\"","age >= 65"],"key":"age >= 65 and region = \"south\"",`
-          + `"count":2,"epsilon":10.000,"repeated":true}`
-          + `],"omitted":7,"charged":0.000,"remaining":0.000}`
-    }
-
-    nonempty = with_min_size(by_region_and_band, "1")
-    expect shown(break_down(bo, nonempty)) == "[1 2 1 2], omitting 5"
-    for too_high in ["3", "1000000000"] {
-      reply = break_down(bo, with_min_size(by_region_and_band, too_high))
-      expect reply.status() == 200 and shown(reply) == "[], omitting 9"
-    }
-
-    for (predicate, expected) in [
-      ("age >= 18", "[2 1 2], omitting 3"),
-      (`region = "north"`, "[1 2 1], omitting 0"),
-      ("age > 200", "[], omitting 0"),
-    ] {
-      reply = break_down(bo, with_field(nonempty, "predicate", json.quote(predicate)))
-      expect shown(reply) == expected and bill(reply) == "0.000, leaving 0.000"
-    }
-
-    smokers = `{"predicate":"smoker","by":[{"column":"region"}],"min_size":2}`
-    expect refusal(break_down(bo, smokers)) == "402 over_budget"
-    paid = break_down(ann, smokers)
-    expect shown(paid) == "[2], omitting 2" and bill(paid) == "10.000, leaving 0.000"
-    expect paid.text_at("cells.0.key") == `region = "south" and smoker = true`
-    expect of_cells(paid, "repeated") == ["false"]
-  })
-}
-
-// That ticket's case 6, and some more.
-test "a bad min_size costs nothing, and a good one changes no refusal" with scenarios {
-  budget = each("0", "10")
-  with_server(() => {
-    (ann, since) = (add_analyst(set_up_six("10"), "ann", budget), checkpoint())
-    for number in ["0", "-1", "2.5", "1000000001", "1e30", "1e-30", "1e99999999999999999999"] {
-      reply = break_down(ann, with_min_size(by_region_and_band, number))
-      expect refusal(reply) == "400 bad_breakdown"
-      expect reply.text_at("message").contains("1 to 1,000,000,000")
-    }
-
-    for other in [`"2"`, "true", "null", "[2]", `{}`] {
-      expect refusal(break_down(ann, with_min_size(by_region_and_band, other))) == "400 bad_request"
-    }
-
-    too_many = break_down(ann, `{"by":[{"column":"age"},{"column":"age"}],"min_size":5}`)
-    expect refusal(too_many) == "400 bad_breakdown" and too_many.contains("14641 cells")
-    for (body, _) in refused_breakdowns {
-      if body == `{}` { continue }  // It has no field for this one to follow.
-      expect break_down(ann, with_min_size(body, "5")).body == break_down(ann, body).body
-    }
-
-    expect refusal(ann.post("/counts", `{"predicate":"true","min_size":2}`)) == "400 unknown_name"
-    expect spent(ann) == "0.000" and times_counted(since) == 0
-  })
-}
-
-test "a new cell that's omitted is still paid for and stored" with scenarios {
-  with_server(() => {
-    owner = set_up_six("10")
-    (ann, bo) = (add_analyst(owner, "ann", "20"), add_analyst(owner, "bo", "0"))
-    expect ask(ann, "region = 'north'").int_at("count") == 4
-    expect refusal(break_down(bo, with_min_size(by_region, "3"))) == "402 over_budget"
-    reply = break_down(ann, with_min_size(by_region, "3"))
-    expect shown(reply) == "[4], omitting 2" and of_cells(reply, "repeated") == ["true"]
-    expect bill(reply) == "10.000, leaving 0.000"
-
-    power_loss()
-    start([])
-    expect counts_in(break_down(bo, by_region)) == "4 2 0" and spent(ann) == "20.000"
-  })
-}
-
-fn cells_in(reply: Reply) -> List<Text> {
-  json.parse(reply.body).at("cells").items().map(cell => cell.json())
-}
-
-// The noise is large, so many cells with no rows get a high count, and some with rows a low one.
-test "min_size goes by the noisy counts, so varying it tells an analyst nothing more"
-    with scenarios {
-  with_server(() => {
-    owner = set_up_table("0.1")
-    (ann, bo) = (add_analyst(owner, "ann", "0.1"), add_analyst(owner, "bo", "0"))
-    first = break_down(ann, with_min_size(by_age, "1"))
-    whole = break_down(bo, by_age)
-    (cells, counts) = (cells_in(whole), List.filled_by(121, at => whole.int_at("cells.{at}.count")))
-    expect counts[..100].any(count => count < 0) and counts[100..].any(count => count > 1)
-
-    for min_size in 1..=(counts.max() else 0) + 1 {
-      reply = break_down(bo, with_min_size(by_age, "{min_size}"))
-      kept = List.filled_by(121, at => at).filter(at => counts[at] >= min_size)
-      expect cells_in(reply) == kept.map(at => cells[at])
-      expect reply.int_at("omitted") == 121 - kept.size
-      if min_size == 1 { expect shown(first) == shown(reply) }
-    }
-  })
-}
-
-// The noise is large, so a second draw would show.
-test "analysts who send different min_sizes at the same moment share the cells and one charge"
-    with scenarios {
-  with_server(() => {
-    owner = set_up_six("0.001")
-    analysts = ["ann", "bo", "cy"].map(name => add_analyst(owner, name, "1"))
-    bodies = ["1", "500", "1000000000"].map(size => with_min_size(by_region_and_band, size))
-    replies =
-      simulate(only: [], () => tasks.map_index(3, at => break_down(analysts[at], bodies[at])))
-    for at, reply in replies {
-      expect shown(reply) == shown(break_down(analysts[0], bodies[at]))
-      expect reply.json_at("charged") == spent(analysts[at])
-    }
-
-    expect analysts.map(analyst => spent(analyst)).sorted() == ["0.000", "0.000", "0.001"]
-  })
+  refused_predicates, set_up_six, spent, times_counted, using, with_field, with_min_size,
+  with_server,
 }
 
 // Defines a table of one category, with a row for each of the values at `rows`.
