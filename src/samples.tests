@@ -138,8 +138,8 @@ pub type SmallAxis =
 
 pub type SmallAxes = List<SmallAxis> where 1 <= it.size <= 3
 
-// A breakdown of the small table, for tests to generate. Its model follows the ticket's words, and
-// knows nothing of keys.
+// A breakdown of the small table, for tests to generate. Its model goes row by row, and knows
+// nothing of keys.
 pub data SmallBreakdown { predicate: Formula?, by: SmallAxes }
 
 fn rising(first: Cut, others: [Cut]) -> List<Cut> { Set.of([first] + others).keys().sorted() }
