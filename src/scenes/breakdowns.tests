@@ -9,27 +9,40 @@ import ./helpers {
   spent, three_regions, times_counted, with_min_size, with_server,
 }
 
-test "a breakdown costs one epsilon, and shares its answers with single counts" with scenarios {
+test "a breakdown costs one epsilon, and repeats a cell that was asked alone" with scenarios {
   with_server(() => {
-    owner = set_up_six("10")
-    (ann, bo) = (add_analyst(owner, "ann", "30"), add_analyst(owner, "bo", "10"))
-
+    ann = add_analyst(set_up_six("10"), "ann", "30")
     single = ask(ann, `region = "north" and age > 64`)
     expect single.int_at("count") == 1 and bill(single) == "10.000, leaving 20.000"
+
     first = break_down(ann, by_region_and_band)
     expect counts_in(first) == "1 2 1 0 0 2 0 0 0" and bill(first) == "10.000, leaving 10.000"
     expect first.json_at("cells.0.groups") == `["region = \"north\"","age <= 17"]`
     expect first.text_at("cells.0.key") == `age <= 17 and region = "north"`
     expect of_cells(first, "repeated") == List.filled_by(9, at => "{at == 2}")
+  })
+}
+
+test "a stored cell is free to another analyst, alone or in another breakdown" with scenarios {
+  with_server(() => {
+    owner = set_up_six("10")
+    (ann, bo) = (add_analyst(owner, "ann", "10"), add_analyst(owner, "bo", "10"))
+    expect break_down(ann, by_region_and_band).status() == 200
 
     alone = ask(bo, `age > 64 and region = "south"`)
     expect alone.int_at("count") == 2 and alone.json_at("repeated") == "true"
     expect bill(alone) == "0.000, leaving 10.000"
+
     turned = break_down(bo, `{"by":[{"groups":["age > 64","age < 18"]},{"column":"region"}]}`)
     expect counts_in(turned) == "1 2 0 1 0 0" and bill(turned) == "0.000, leaving 10.000"
     expect turned.json_at("cells.0.groups") == `["age >= 65","region = \"north\""]`
     expect not of_cells(turned, "repeated").has("false")
+  })
+}
 
+test "a predicate narrows every cell, and a breakdown with none left is free" with scenarios {
+  with_server(() => {
+    bo = add_analyst(set_up_six("10"), "bo", "10")
     smokers =
       break_down(bo, `{"predicate":"smoker and age >= 18","by":[{"column":"age","cuts":[18,65]}]}`)
     expect of_cells(smokers, "key")
@@ -37,6 +50,13 @@ test "a breakdown costs one epsilon, and shares its answers with single counts" 
     expect counts_in(smokers) == "1 2" and bill(smokers) == "10.000, leaving 0.000"
     expect break_down(bo, `{"predicate":"age > 200","by":[{"column":"region"}]}`).body
       == `{"cells":[],"charged":0.000,"remaining":0.000}`
+  })
+}
+
+test "a new cell beside a stored one has to be paid for, at today's epsilon" with scenarios {
+  with_server(() => {
+    owner = set_up_six("10")
+    (ann, bo) = (add_analyst(owner, "ann", "10"), add_analyst(owner, "bo", "0"))
     expect refusal(break_down(bo, by_smoker)) == "402 over_budget"
     smoking = ask(ann, "smoker")
     expect smoking.int_at("count") == 3 and bill(smoking) == "10.000, leaving 0.000"
@@ -44,28 +64,38 @@ test "a breakdown costs one epsilon, and shares its answers with single counts" 
     expect refusal(break_down(bo, by_smoker)) == "402 over_budget"
 
     _ = owner.put("/table", three_regions("5"))
-    _ = owner.put("/analysts/ann", `{"budget":35}`)
+    _ = owner.put("/analysts/ann", `{"budget":15}`)
 
-    // Three patients don't smoke, and the tests' seed adds a noise of 1 to that.
+    // Three patients don't smoke, and the tests' seed adds no noise to that.
     mixed = break_down(ann, by_smoker)
     expect mixed.body
       == `{"cells":[`
-        + `{"groups":["smoker = false"],"key":"smoker = false","count":4,"epsilon":5.000,"repeated":false},`
+        + `{"groups":["smoker = false"],"key":"smoker = false","count":3,"epsilon":5.000,"repeated":false},`
         + `{"groups":["smoker = true"],"key":"smoker = true","count":3,"epsilon":10.000,"repeated":true}`
         + `],"charged":5.000,"remaining":0.000}`
     expect break_down(bo, by_smoker).body
       == mixed.body
         .replace(`"repeated":false`, `"repeated":true`)
         .replace(`"charged":5`, `"charged":0`)
+  })
+}
+
+test "stored cells outlast a new epsilon and a crash, but not a change to a row" with scenarios {
+  with_server(() => {
+    owner = set_up_six("10")
+    ann = add_analyst(owner, "ann", "10")
+    first = break_down(ann, by_region_and_band)
+    _ = owner.put("/table", three_regions("5"))
 
     kill()
     start([])
     again = break_down(ann, by_region_and_band)
     expect counts_in(again) == counts_in(first) and bill(again) == "0.000, leaving 0.000"
     expect not of_cells(again, "repeated").has("false")
+
     _ = put_patient(owner, "p1", 11)
     expect refusal(break_down(ann, by_region_and_band)) == "402 over_budget"
-    _ = owner.put("/analysts/ann", `{"budget":40}`)
+    _ = owner.put("/analysts/ann", `{"budget":15}`)
     renewed = break_down(ann, by_region_and_band)
     expect of_cells(renewed, "repeated") == List.filled(9, "false")
     expect of_cells(renewed, "epsilon") == List.filled(9, "5.000")
@@ -103,8 +133,8 @@ type CellStep =
 type NearNoise = Int where 1 <= it <= 1_000
 type CellSteps = List<CellStep> where it.size <= 8
 
-// To this model too, a question is just the possible rows that pass. The noise is large, so a
-// second draw would show.
+// The model knows nothing of keys. To it, a question is the possible rows that pass. The noise is
+// large, so a second draw would show.
 test "a breakdown costs one epsilon exactly when one of its cells is new" (steps: CellSteps)
     with scenarios {
   with_server(() => {
