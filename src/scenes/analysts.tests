@@ -1,5 +1,5 @@
 // The owner's routes for analysts: their budgets and their API keys.
-import server/scenarios { anonymous, wait }
+import server/scenarios { Reply, anonymous, wait }
 import ../samples { patients_json }
 import ./helpers { add_analyst, log_in_owner, new_key, with_server }
 
@@ -60,5 +60,21 @@ test "an old session needs the password to create a key" with scenarios {
     wait(11m)
     expect new_key(owner, "ann").status() == 403
     expect owner.post("/analysts/ann/keys", `{"password":"a long password"}`).status() == 201
+  })
+}
+
+fn names_in(page: Reply) -> List<Text> {
+  List.filled_by(page.int_at("analysts.size"), at => page.text_at("analysts.{at}.name"))
+}
+
+test "analysts are listed by name, a page at a time" with scenarios {
+  with_server(() => {
+    owner = log_in_owner()
+    for name in ["ann", "cy", "bo"] { _ = add_analyst(owner, name, "30") }
+    first = owner.get("/analysts?limit=2")
+    expect names_in(first) == ["ann", "bo"]
+    last = owner.get("/analysts?limit=2&from={first.text_at("next")}")
+    expect names_in(last) == ["cy"] and not last.body.contains("next")
+    for limit in [0, 1_001] { expect owner.get("/analysts?limit={limit}").status() == 400 }
   })
 }

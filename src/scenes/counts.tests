@@ -1,10 +1,11 @@
 // Single counts, asked one at a time: what's answered, what's a repeat, and what it costs.
 import json
-import server/scenarios { anonymous, power_loss, start }
+import server/scenarios { TestClient, anonymous, power_loss, start }
 import ../columns { Definition }
 import ../samples { patient, patients_json }
 import ./helpers {
-  add_analyst, ask, log_in_owner, new_key, put_patients, set_up_table, spent, using, with_server,
+  add_analyst, ask, log_in_owner, new_key, put_patient, put_patients, refusal, set_up_six,
+  set_up_table, spent, three_regions, using, with_server,
 }
 
 // With an epsilon of 10 the noise is almost always 0, and it is with the tests' seed.
@@ -44,6 +45,68 @@ test "a repeat gets the same noise for free, in any words, from anyone and after
     }
 
     expect spent(ann) == "0.001" and spent(bo) == "0.000"
+  })
+}
+
+// Expects `predicate` to be new and to cost 10, and returns its key and its count.
+fn ask_new(analyst: TestClient, predicate: Str) -> (Text, Int) {
+  reply = ask(analyst, predicate)
+  expect reply.json_at("repeated") == "false" and reply.json_at("charged") == "10.000"
+  (reply.text_at("key"), reply.int_at("count"))
+}
+
+// Expects `predicate` to be a free repeat, and returns its key and its count.
+fn ask_again(analyst: TestClient, predicate: Str) -> (Text, Int) {
+  reply = ask(analyst, predicate)
+  expect reply.json_at("repeated") == "true" and reply.json_at("charged") == "0.000"
+  (reply.text_at("key"), reply.int_at("count"))
+}
+
+test "a question that no row could pass is paid for once, like any other" with scenarios {
+  with_server(() => {
+    ann = add_analyst(set_up_six("10"), "ann", "30")
+    expect ask_new(ann, "age > 200") == ("false", 0)
+    expect ask_again(ann, "smoker and not smoker") == ("false", 0)
+  })
+}
+
+test "a category's values may be asked for by position, and a boolean's may not" with scenarios {
+  with_server(() => {
+    ann = add_analyst(set_up_six("10"), "ann", "30")
+    expect ask_new(ann, "region.position in (0, 2)") == (`not (region = "south")`, 4)
+    expect ask_again(ann, `region != "south"`) == (`not (region = "south")`, 4)
+    expect refusal(ask(ann, "smoker.position in (1)")) == "400 bad_predicate"
+  })
+}
+
+test "a predicate may nest 100 deep" with scenarios {
+  with_server(() => {
+    ann = add_analyst(set_up_six("10"), "ann", "30")
+    expect ask(ann, "(".repeat(101) + "smoker" + ")".repeat(101)).status() == 400
+    expect ask_new(ann, "(".repeat(100) + "smoker" + ")".repeat(100)) == ("smoker = true", 3)
+  })
+}
+
+test "a question is new again after a row is removed and put back as it was" with scenarios {
+  with_server(() => {
+    owner = set_up_six("10")
+    ann = add_analyst(owner, "ann", "30")
+    expect ask_new(ann, "true") == ("true", 6)
+    expect owner.post("/rows", `{"remove":["p1"]}`).body == `{"version":3,"rows":5}`
+    expect put_patient(owner, "p1", 10).body == `{"version":4,"rows":6}`
+    expect ask_new(ann, "true") == ("true", 6)
+  })
+}
+
+test "a definition that's refused changes neither the table nor what's a repeat" with scenarios {
+  with_server(() => {
+    owner = set_up_six("10")
+    ann = add_analyst(owner, "ann", "30")
+    expect ask_new(ann, "smoker") == ("smoker = true", 3)
+    with_west = patients_json.replace("0.100", "5")
+    expect refusal(owner.put("/table", with_west)) == "409 has_rows"
+    expect ann.get("/table").body == three_regions("10.000")
+    expect ask_again(ann, "smoker") == ("smoker = true", 3)
   })
 }
 

@@ -1,7 +1,8 @@
 // The owner's routes for the table: its definition and its rows.
-import server/scenarios { checkpoint, kill, start }
-import ../samples { patients_json }
-import ./helpers { log_in_owner, with_server }
+import json
+import server/scenarios { Reply, TestClient, checkpoint, kill, start }
+import ../samples { patient, patients_json }
+import ./helpers { log_in_owner, put_patient, set_up_six, with_server }
 
 test "the owner defines the table, and that outlasts a crash" with scenarios {
   with_server(() => {
@@ -34,5 +35,24 @@ test "a batch of rows is saved whole or not at all, and stays out of the log" wi
 
     expect owner.post("/rows", `{"remove":["pat-one"]}`).body == `{"version":3,"rows":0}`
     expect not since.was_logged("pat-")
+  })
+}
+
+// Puts the row p7, and removes this many ids that the table doesn't have.
+fn put_and_remove(owner: TestClient, unknown: Int) -> Reply {
+  batch = json
+    .object()
+    .object("put", json.object().put("p7", patient(30)))
+    .put("remove", List.filled_by(unknown, at => "unknown{at}"))
+  owner.post("/rows", batch.finish())
+}
+
+test "a batch may have 10,000 ids, and an id 128 bytes" with scenarios {
+  with_server(() => {
+    owner = set_up_six("10")
+    expect put_and_remove(owner, 10_000).status() == 400
+    expect put_and_remove(owner, 9_999).body == `{"version":3,"rows":7}`
+    expect put_patient(owner, "p".repeat(129), 30).status() == 400
+    expect put_patient(owner, "p".repeat(128), 30).body == `{"version":4,"rows":8}`
   })
 }
