@@ -1,0 +1,2 @@
+
+1043672981 6372 13 2 4065

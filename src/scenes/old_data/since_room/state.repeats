@@ -1,0 +1,1 @@
+с╣x╠%`пА|▌дъИ▀цздc8╕XT╦╦ын╓~▄#'щ[·
