@@ -1,5 +1,4 @@
-import ./columns { Definition }
-import ./samples { Formula, SmallBreakdown, patients }
+import ./samples { Formula, SmallBreakdown, boolean, category, columns_of, integer, patients }
 
 fn read(body: Str, columns: Columns) -> Breakdown {
   Breakdown.read(json.decode<AskedBreakdown>(body), columns)
@@ -18,15 +17,6 @@ fn refusal(body: Str, columns: Columns) -> Text? {
   }
 
   none
-}
-
-// Integer columns, each with its name and its maximum.
-fn integers(maximums: [(Text, Int)]) -> Columns {
-  columns = maximums.map(((name, max)) => {
-    json.object().put("type", "integer").put("name", name).put("min", 0).put("max", max).finish()
-  })
-
-  json.decode<Definition>("\{\"epsilon\":1,\"columns\":[{columns.join(",")}]}").columns
 }
 
 test "the last axis changes fastest" {
@@ -51,8 +41,13 @@ test "a breakdown has one to three axes" {
 }
 
 test "a breakdown may have 2,000 cells, counting those that are left out" {
-  columns =
-    integers([("a", 1_999), ("b", 2_000), ("c", 2), ("d", 666), ("e", 1_000_000_000_000_000)])
+  columns = columns_of([
+    integer("a", 0, 1_999),
+    integer("b", 0, 2_000),
+    integer("c", 0, 2),
+    integer("d", 0, 666),
+    integer("e", 0, 1_000_000_000_000_000),
+  ])
   expect read(`{"by":[{"column":"a"}]}`, columns).cells.size == 2_000
   by = each(`{"column":"b"}`, `{"column":"c"},{"column":"d"}`, `{"column":"e"}`)
   expect refusal("\{\"predicate\":\"false\",\"by\":[{by}]}", columns)?.contains("2,000") == true
@@ -61,7 +56,7 @@ test "a breakdown may have 2,000 cells, counting those that are left out" {
 test "an axis may have 1,999 cuts" {
   cuts = List.filled_by(each(1_999, 2_000), at => at + 1)
   body = "\{\"by\":[{json.object().put("column", "n").put("cuts", cuts).finish()}]}"
-  expect (refusal(body, integers([("n", 9_999)])) is none) == (cuts.size == 1_999)
+  expect (refusal(body, columns_of([integer("n", 0, 9_999)])) is none) == (cuts.size == 1_999)
 }
 
 // A predicate about `n` that's its own key, and has exactly `size` bytes.
@@ -77,7 +72,7 @@ fn key_of_size(size: Int) -> Text {
 test "a cell's key may have 8,000 bytes" {
   size = each(8_000, 8_001)
   body = "\{\"predicate\":\"{key_of_size(size - " and a = 0".size)}\",\"by\":[\{\"column\":\"a\"}]}"
-  expect refusal(body, integers([("n", 999_999), ("a", 1)]))
+  expect refusal(body, columns_of([integer("n", 0, 999_999), integer("a", 0, 1)]))
     == if size == 8_000 { none } else { some("a cell's key would have over 8,000 bytes") }
 }
 
@@ -86,7 +81,7 @@ test "a cell's key may have 8,000 bytes" {
 test "a reply may have 1,000,000 bytes of keys, counting its groups'" {
   size = each(3_981, 3_982)
   body = "\{\"predicate\":\"{key_of_size(size)} and a >= 100\",\"by\":[\{\"column\":\"a\"}]}"
-  expect refusal(body, integers([("n", 999_999), ("a", 349)]))
+  expect refusal(body, columns_of([integer("n", 0, 999_999), integer("a", 0, 349)]))
     == if size == 3_981 { none } else { some("the reply would have over 1,000,000 bytes of keys") }
 }
 
@@ -135,8 +130,7 @@ test "one condition is answered on any category, alone, as a predicate and as a 
     at.zero_pad(3) + (if is_marked[at] { "+" } else { "-" }) + `"`.repeat(60 - shorter)
   })
 
-  listed = samples.category(name, labels) + `,{"type":"boolean","name":"x"}`
-  columns = json.decode<Definition>("\{\"epsilon\":1,\"columns\":[{listed}]}").columns
+  columns = columns_of([category(name, labels), boolean("x")])
   predicate = "`{name}` contains '+'"
   question = Question.read(Predicate(predicate), columns)
   expect List.filled_by(labels.size, at => question.key.matches([at, 0])) == is_marked

@@ -1,10 +1,4 @@
-import json
-import ./columns { Definition }
-import ./samples { category, patients }
-
-fn columns_of(column: Str) -> Columns {
-  json.decode<Definition>("\{\"epsilon\":1,\"columns\":[{column}]}").columns
-}
+import ./samples { boolean, category, columns_of, patients }
 
 // Answers are stored under these texts, so they have to stay the same in later releases.
 test "how keys are written" {
@@ -38,9 +32,7 @@ test "a key's text is its own key" (formula: samples.Formula) {
 
 test "names that look like operators, and labels with quotes, read back" {
   name = each("and", "or", "in", "like", "contains", "starts_with", "any")
-  columns = columns_of(
-    category(name, [`a"b`, `a\`, "a'é", "b", "c", "d"]) + `,{"type":"boolean","name":"x"}`
-  )
+  columns = columns_of([category(name, [`a"b`, `a\`, "a'é", "b", "c", "d"]), boolean("x")])
   expect Question.read("x and `{name}` starts_with 'a'", columns).text
     == `not (` + name + ` in ("b", "c", "d")) and x = true`
   expect Question.read("`{name}` in ('a\"b', 'a\\\\')", columns).text
@@ -50,7 +42,7 @@ test "names that look like operators, and labels with quotes, read back" {
 // Each has 1,000 values of 30 bytes, which end in 0 and 1 by turns.
 fn wards(names: [Text]) -> Columns {
   labels = List.filled_by(1_000, at => "{at.zero_pad(28)}-{at % 2}")
-  columns_of(names.map(name => category(name, labels)).join(","))
+  columns_of(names.map(name => category(name, labels)))
 }
 
 // Answers are stored under these texts too.

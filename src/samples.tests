@@ -2,7 +2,7 @@
 import filters
 import json
 import ./breakdowns { AskedBreakdown }
-import ./columns { Definition }
+import ./columns { Columns, Definition }
 import ./dataset { Cells }
 import ./values { Code }
 
@@ -21,9 +21,26 @@ pub fn patient(age: Int, region: Str = "north", smokes: Bool = false) -> Cells {
   json.try_decode<Cells>(cells) else panic("that's an object")
 }
 
-// A column of a definition, as JSON.
+// This and the next two return one column of a definition, as JSON.
+pub fn integer(name: Str, min: Int, max: Int) -> Text {
+  json.object().put("type", "integer").put("name", name).put("min", min).put("max", max).finish()
+}
+
 pub fn category(name: Str, labels: List<Text>) -> Text {
   json.object().put("type", "category").put("name", name).put("values", labels).finish()
+}
+
+pub fn boolean(name: Str) -> Text {
+  json.object().put("type", "boolean").put("name", name).finish()
+}
+
+// Each of `columns` is JSON, as is `epsilon`.
+pub fn definition_json(columns: [Text], epsilon: Str = "1") -> Text {
+  "\{\"columns\":[{columns.join(",")}],\"epsilon\":{epsilon}}"
+}
+
+pub fn columns_of(columns: [Text]) -> Columns {
+  json.decode<Definition>(definition_json(columns)).columns
 }
 
 // The table with ages from 0 to 5, so that a test can try every possible row.

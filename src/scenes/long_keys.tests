@@ -1,7 +1,7 @@
 // Questions about large categories, whose keys may have no room to name their values.
 import json
 import server/scenarios { TestClient, start }
-import ../samples
+import ../samples { category, definition_json }
 import ./helpers {
   add_analyst, ask, bill, break_down, counts_in, log_in_owner, of_cells, with_server,
 }
@@ -9,8 +9,7 @@ import ./helpers {
 // Defines a table of one category, with a row for each of the values at `rows`.
 fn set_up_category(name: Str, labels: List<Text>, rows: [Int]) -> TestClient {
   owner = log_in_owner()
-  definition = "\{\"epsilon\":10,\"columns\":[{samples.category(name, labels)}]}"
-  expect owner.put("/table", definition).status() == 200
+  expect owner.put("/table", definition_json([category(name, labels)], "10")).status() == 200
   var put = json.object()
   for at in rows {
     put = put.object("p{at}", json.object().put(name, labels[at]))

@@ -3,6 +3,7 @@ import json
 import runtime
 import tasks
 import server/scenarios { TestClient, checkpoint, power_loss, start }
+import ../samples { definition_json, integer }
 import ./helpers {
   add_analyst, ask, break_down, by_age, by_region, by_smoker, counts_in, log_in_owner, refusal,
   set_up_six, spent, times_counted, with_field, with_server,
@@ -17,11 +18,8 @@ fn bulky_breakdown(number: Int) -> Text {
 }
 
 fn define_bulky(owner: TestClient, max_n: Int) {
-  columns = [("age", 100, 199), ("n", 0, max_n)].map(((name, min, max)) => {
-    json.object().put("type", "integer").put("name", name).put("min", min).put("max", max).finish()
-  })
-
-  expect owner.put("/table", "\{\"epsilon\":1,\"columns\":[{columns.join(",")}]}").status() == 200
+  definition = definition_json([integer("age", 100, 199), integer("n", 0, max_n)])
+  expect owner.put("/table", definition).status() == 200
 }
 
 test "an analyst who has used their room gets only repeats, and takes none from others"
