@@ -70,14 +70,14 @@ pub fn Column.value(self, code: Code) -> filters.Value {
   }
 }
 
-// Reads one column's cells. It's made once for a batch of rows, since searching a category's list
-// for each cell would hold up every other change.
-pub type CellReader { pub readonly column: Column, label_codes: Map<Text, Code> }
+// Reads one column's values. It's made once for a batch of rows, since searching a category's list
+// for each row would hold up every other change.
+pub type ValueReader { pub readonly column: Column, label_codes: Map<Text, Code> }
   claim if @column is :category(category) {
     every label, code in @label_codes { category.values.get(code) == label }
   }
 
-pub fn CellReader.new(column: Column) -> CellReader {
+pub fn ValueReader.new(column: Column) -> ValueReader {
   claim result.column == column
 
   var label_codes = Map<Text, Code>()
@@ -85,29 +85,29 @@ pub fn CellReader.new(column: Column) -> CellReader {
     for code, label in category.values { label_codes[label] = code }
   }
 
-  CellReader { column, label_codes }
+  ValueReader { column, label_codes }
 }
 
 // True if `code` is this column's for the value that the owner wrote.
-pub spec fn Column.stands_for(self, code: Int, cell: json.Tree) -> Bool {
+pub spec fn Column.stands_for(self, code: Int, sent: json.Tree) -> Bool {
   @has(code) and match self {
-    :integer(_) => cell.as_int() is some(number) and number == code
-    :category(column) => cell is :text(label) and label == column.values[code]
-    :boolean(_) => cell is :bool(value) and value == (code == 1)
+    :integer(_) => sent.as_int() is some(number) and number == code
+    :category(column) => sent is :text(label) and label == column.values[code]
+    :boolean(_) => sent is :bool(value) and value == (code == 1)
   }
 }
 
-// The code for a cell, or none if the column can't hold it.
-pub fn CellReader.code(self, cell: json.Tree) -> Code? {
-  claim if result is some(code) { @column.stands_for(code, cell) }
+// The code for a value that the owner wrote, or none if the column can't hold it.
+pub fn ValueReader.code(self, sent: json.Tree) -> Code? {
+  claim if result is some(code) { @column.stands_for(code, sent) }
 
   match @column {
     :integer(column) => {
-      number = try cell.as_int()
+      number = try sent.as_int()
       if column.min <= number <= column.max { number } else { none }
     }
-    :category(_) => @label_codes.get(try cell.as_text())
-    :boolean(_) => if try cell.as_bool() { 1 } else { 0 }
+    :category(_) => @label_codes.get(try sent.as_text())
+    :boolean(_) => if try sent.as_bool() { 1 } else { 0 }
   }
 }
 

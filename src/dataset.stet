@@ -3,14 +3,14 @@ import error
 import json
 import server/store
 import ./breakdowns { Breakdown }
-import ./columns { CellReader, Column, Definition }
+import ./columns { Column, Definition, ValueReader }
 import ./keys { Key }
 import ./values { Code }
 
 pub type RowId = Text where 1 <= it.size <= 128
 
 // A row as the owner sends it, by the names of its columns.
-pub type Cells = Map<Text, json.Tree>
+pub type SentRow = Map<Text, json.Tree>
 
 // A row as it's stored, with a code for each column.
 data Row { codes: List<Code> }
@@ -123,15 +123,15 @@ spec fn Dataset.has_rows_of(self, other: Dataset) -> Bool {
   every id: Text { @rows.row(id) == other.rows.row(id) }
 }
 
-spec fn Row.stands_for(self, cells: Cells, columns: [Column]) -> Bool {
+spec fn Row.stands_for(self, sent: SentRow, columns: [Column]) -> Bool {
   @codes.size == columns.size and every at in 0..columns.size {
-    cells.get(columns[at].name()) is some(cell) and columns[at].stands_for(@codes[at], cell)
+    sent.get(columns[at].name()) is some(value) and columns[at].stands_for(@codes[at], value)
   }
 }
 
 // Adds or replaces the rows of `put`, and removes those of `remove`. If a row is invalid, this
 // fails partway, and relies on the store to discard the change.
-pub fn Dataset.change_rows(edit self, put: Map<RowId, Cells>, remove: [RowId]) {
+pub fn Dataset.change_rows(edit self, put: Map<RowId, SentRow>, remove: [RowId]) {
   claim identical(@definition, old @definition) and @rows.has_same_origin(old @rows)
   claim if succeeds {
     @version == old @version + (if @has_rows_of(old self) { 0 } else { 1 })
@@ -141,14 +141,14 @@ pub fn Dataset.change_rows(edit self, put: Map<RowId, Cells>, remove: [RowId]) {
   claim if succeeds {
     @definition is some(definition) and every id: RowId {
       match put.get(id) {
-        some(cells) => @rows.row(id) is some(row) and row.stands_for(cells, definition.columns)
+        some(sent) => @rows.row(id) is some(row) and row.stands_for(sent, definition.columns)
         none => @rows.row(id) == if remove.has(id) { none } else { (old @rows).row(id) }
       }
     }
   }
 
   columns = @defined().columns
-  readers = columns.map(column => CellReader(column))
+  readers = columns.map(column => ValueReader(column))
   prove readers.map(reader => reader.column) == columns
   var has_changed = false
   for at, id in remove {
@@ -165,7 +165,7 @@ pub fn Dataset.change_rows(edit self, put: Map<RowId, Cells>, remove: [RowId]) {
     }
   }
 
-  for id, cells in put {
+  for id, sent in put {
     invariant has_changed == not @has_rows_of(old self)
 
     // No id is edited twice, so a later edit can't undo an earlier one.
@@ -175,13 +175,13 @@ pub fn Dataset.change_rows(edit self, put: Map<RowId, Cells>, remove: [RowId]) {
 
     invariant every other: RowId {
       match put.get(other) {
-        some(sent) =>
-          _rest.has(other) or (@rows.row(other) is some(done) and done.stands_for(sent, columns))
+        some(given) =>
+          _rest.has(other) or (@rows.row(other) is some(done) and done.stands_for(given, columns))
         none => @rows.row(other) == if remove.has(other) { none } else { (old @rows).row(other) }
       }
     }
 
-    row = read_row(id, cells, readers)
+    row = read_row(id, sent, readers)
     if @rows.get(id) != some(row) {
       @rows.put(id, row)
       has_changed = true
@@ -191,18 +191,18 @@ pub fn Dataset.change_rows(edit self, put: Map<RowId, Cells>, remove: [RowId]) {
   if has_changed { @version += 1 }
 }
 
-fn read_row(id: Str, cells: Cells, readers: [CellReader]) -> Row {
+fn read_row(id: Str, sent: SentRow, readers: [ValueReader]) -> Row {
   claim if succeeds {
-    result.stands_for(cells, readers.map(reader => reader.column))
+    result.stands_for(sent, readers.map(reader => reader.column))
   }
 
   codes = readers.map(reader => {
     name = reader.column.name()
-    cell = cells.get(name) else fail invalid("put.{id}.{name}", "is missing")
-    reader.code(cell) else fail invalid("put.{id}.{name}", "isn't one of the column's values")
+    value = sent.get(name) else fail invalid("put.{id}.{name}", "is missing")
+    reader.code(value) else fail invalid("put.{id}.{name}", "isn't one of the column's values")
   })
 
-  if cells.size > readers.size {
+  if sent.size > readers.size {
     fail invalid("put.{id}", "has a column that the table doesn't")
   }
 

@@ -31,7 +31,7 @@ test "the columns can change only while there are no rows" {
 }
 
 test "a row has to have just the table's columns, each with one of its values" {
-  cells = json.decode<Cells>(
+  sent = json.decode<SentRow>(
     each(
       `{"age":121,"region":"north","smoker":true}`,
       `{"age":-1,"region":"north","smoker":true}`,
@@ -45,10 +45,7 @@ test "a row has to have just the table's columns, each with one of its values" {
   )
 
   var dataset = with_one_patient()
-  expect dataset.change_rows(Map.of_pairs([("p2", cells)]), []) fails error.Error {
-    status: 400,
-    ..,
-  }
+  expect dataset.change_rows(Map.of_pairs([("p2", sent)]), []) fails error.Error { status: 400, .. }
 }
 
 type Age = Int where 0 <= it <= 120
@@ -83,10 +80,10 @@ test "a count over all the columns is of the rows that the filter library passes
   dataset.define(samples.small())
   for batch in batches {
     (was, version) = (copy model, dataset.version)
-    var put = Map<RowId, Cells>(), remove = List<RowId>()
+    var put = Map<RowId, SentRow>(), remove = List<RowId>()
     for id, change in Map.of_pairs(batch) {
       if change is some(row) {
-        put["{id}"] = samples.small_cells(row)
+        put["{id}"] = samples.small_sent_row(row)
         model[id] = row
       } else {
         remove.push("{id}")
@@ -109,7 +106,7 @@ fn with_every_row() -> Dataset {
   var dataset = Dataset()
   dataset.define(samples.small())
   for at in 0..samples.small_rows().size {
-    copies = List.filled_by(at + 1, n => (RowId("{at}-{n}"), samples.small_cells(at)))
+    copies = List.filled_by(at + 1, n => (RowId("{at}-{n}"), samples.small_sent_row(at)))
     dataset.change_rows(Map.of_pairs(copies), [])
   }
 

@@ -17,8 +17,9 @@ pub spec fn compares(code: Int, side: Side, comparison: Comparison, value: Value
   }
 }
 
-spec fn is_true(cell: Int, side: Side, comparison: Comparison, number: Int) -> Bool {
-  (left, right) = if side is :left { (cell, number) } else { (number, cell) }
+// `held` is what the row has, and `number` is what the analyst wrote.
+spec fn is_true(held: Int, side: Side, comparison: Comparison, number: Int) -> Bool {
+  (left, right) = if side is :left { (held, number) } else { (number, held) }
   match comparison {
     :equal => left == right
     :less => left < right

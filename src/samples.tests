@@ -3,7 +3,7 @@ import filters
 import json
 import ./breakdowns { AskedBreakdown }
 import ./columns { Columns, Definition }
-import ./dataset { Cells }
+import ./dataset { SentRow }
 import ./values { Code }
 
 pub const patients_json = """
@@ -16,9 +16,9 @@ pub fn patients() -> Definition {
   json.try_decode<Definition>(patients_json) else panic("the sample is valid")
 }
 
-pub fn patient(age: Int, region: Str = "north", smokes: Bool = false) -> Cells {
-  cells = json.object().put("age", age).put("region", region).put("smoker", smokes).finish()
-  json.try_decode<Cells>(cells) else panic("that's an object")
+pub fn patient(age: Int, region: Str = "north", smokes: Bool = false) -> SentRow {
+  row = json.object().put("age", age).put("region", region).put("smoker", smokes).finish()
+  json.try_decode<SentRow>(row) else panic("that's an object")
 }
 
 // This and the next two return one column of a definition, as JSON.
@@ -53,7 +53,7 @@ pub fn small_rows() -> List<List<Code>> {
 }
 
 // The row at this position in `small_rows`, as the owner would send it.
-pub fn small_cells(at: Int) -> Cells {
+pub fn small_sent_row(at: Int) -> SentRow {
   row = small_rows()[at]
   patient(row[0], Region.all[row[1]].name, row[2] == 1)
 }

@@ -1,7 +1,7 @@
 // These tests break each rule in `State.rules` on purpose. The routes never do, so nothing else
 // would notice if a rule were weakened or removed.
 import ./columns { Definition }
-import ./dataset { Cells, RowId }
+import ./dataset { RowId, SentRow }
 import ./samples { patient, patients }
 
 const analyst_role = 0
@@ -42,7 +42,7 @@ test "the table gets a new version exactly when it changes" {
   })
 
   // The second row is invalid, so the first is left without a new version.
-  rows = Map<RowId, Cells>.of_pairs([("p1", patient(70)), ("p2", patient(999))])
+  rows = Map<RowId, SentRow>.of_pairs([("p1", patient(70)), ("p2", patient(999))])
   expect not is_allowed(owner_role, state => {
     state.dataset.change_rows(rows, []) catch _ {}
   })

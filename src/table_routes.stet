@@ -4,7 +4,7 @@ import json { Json }
 import server/http { Request, Response, Staff }
 import server/verbs { Verbs }
 import ./columns { Definition }
-import ./dataset { Cells, RowId }
+import ./dataset { RowId, SentRow }
 import ./state { database }
 
 pub fn add_routes(edit router: http.Router<Text>) {
@@ -26,7 +26,7 @@ fn define(owner: Staff<Text>, request: Request, definition: Definition) -> Respo
 }
 
 // Each row has an id of the owner's choosing, so that sending it again can't count a person twice.
-data Batch is Json { put: Map<RowId, Cells> = Map(), remove: List<RowId> = [] }
+data Batch is Json { put: Map<RowId, SentRow> = Map(), remove: List<RowId> = [] }
   where put.size + remove.size <= 10_000, "can change at most 10,000 rows"
 
 data TableResponse is Json { version: Int, rows: Int }
