@@ -14,7 +14,7 @@ import ./replies { BreakdownResponse }
 import ./state { State, database }
 
 pub fn add_routes(edit router: http.Router<Text>) {
-  // These take an analyst's key, and not the owner's session.
+  // These take an analyst's API key, and not the owner's session.
   router.with(http.Options { caller_kinds: ["team_key"] }, group => {
     group.read("GET /budget", show_budget)
 
@@ -36,12 +36,12 @@ pub fn add_routes(edit router: http.Router<Text>) {
   )
 }
 
-// The analyst whose key the caller sent.
+// The analyst whose API key the caller sent.
 fn name_of(caller: SignedIn<Text>) -> Text {
   api_keys.team_of(database.members(), caller) else fail error.new(401, "the key has been revoked")
 }
 
-// True if the library has said that the caller's key is this analyst's.
+// True if the library has said that the caller's API key is this analyst's.
 spec fn is_name_of(caller: SignedIn<Text>, analyst: Str) -> Bool {
   any api_keys.team_of(_, who) returned some(name) { identical(who, caller) and name == analyst }
 }
@@ -107,12 +107,12 @@ fn ask(caller: SignedIn<Text>, request: Request, asked: Asked) -> Response {
 fn answer(caller: SignedIn<Text>, request: Request, asked: Asked) -> Response {
   // There's one snapshot, and the question is what was asked, read with that snapshot's columns.
   claim saved_state.Database<State>.state.calls.size <= 1
-  claim before replies.settled(state, analyst, key) {
+  claim before replies.settled(state, analyst, key_text) {
     is_name_of(caller, analyst) and any replies.question(read_in, predicate) returned question {
       is_snapshot(state)
         and identical(read_in, state)
         and predicate == asked.predicate
-        and key == question.text
+        and key_text == question.text
     }
   }
 
@@ -136,7 +136,7 @@ fn answer(caller: SignedIn<Text>, request: Request, asked: Asked) -> Response {
       }
   }
 
-  // The key is looked up again, since it may have been revoked while the question waited its turn.
+  // The API key is looked up again, since it may have been revoked while the question waited.
   (analyst, seen) = (name_of(caller), database.state())
   question = request.compute(() => replies.question(seen, asked.predicate))
   if replies.settled(seen, analyst, question.text) is some(response) { return response }
@@ -151,7 +151,9 @@ fn answer(caller: SignedIn<Text>, request: Request, asked: Asked) -> Response {
       any replies.counted(_, _, _) returned reply { identical(reply, result) }
     }
 
-    claim if succeeds { state.ledger.stored(exact.version, exact.key) is not none }
+    claim if succeeds {
+      state.ledger.stored(exact.version, exact.key_text) is not none
+    }
 
     replies.counted(edit state.ledger, analyst, exact)
   })

@@ -14,7 +14,7 @@ import ./state { State }
 // The count for a key at one version of the table, and what a question cost at that moment.
 pub type Exact {
   pub readonly version: Version,
-  pub readonly key: Text,
+  pub readonly key_text: Text,
   pub readonly epsilon: Cost,
   count: Size,
 }
@@ -22,7 +22,7 @@ pub type Exact {
 // The exact count, for claims. No code can call this.
 pub spec fn Exact.number(self) -> Int { @count }
 
-data CacheKey is Json { version: Int, key: Text }
+data CacheKey is Json { version: Int, key_text: Text }
 
 // The cache serves those who ask a new question at the same time, or ask it again after its answer
 // couldn't be saved. An entry can't go stale, since a change to the table moves on to other keys.
@@ -30,7 +30,7 @@ data CacheKey is Json { version: Int, key: Text }
 pub fn count(request: Request, state: Frozen<State>, question: Question) -> Exact {
   claim if succeeds {
     result.version == state.dataset.current_version()
-      and result.key == question.text
+      and result.key_text == question.text
       and state.dataset.definition?.epsilon == result.epsilon
   }
 
@@ -43,7 +43,7 @@ pub fn count(request: Request, state: Frozen<State>, question: Question) -> Exac
   claim if succeeds {
     any cached.any_answer<CacheKey, Size>(_, _, cached_as, _) returned number {
       cached_as.version == result.version.number()
-        and cached_as.key == result.key
+        and cached_as.key_text == result.key_text
         and number == result.count
     }
   }
@@ -52,7 +52,7 @@ pub fn count(request: Request, state: Frozen<State>, question: Question) -> Exac
   rows = cached.any_answer(
     "exact_counts",
     forever,
-    CacheKey { version: version.number(), key: question.text },
+    CacheKey { version: version.number(), key_text: question.text },
     () => {
       // What goes into the cache is the count for that version and that key.
       claim if succeeds { result == state.dataset.selected(question.key) }
@@ -67,7 +67,7 @@ pub fn count(request: Request, state: Frozen<State>, question: Question) -> Exac
     },
   )
 
-  Exact { version, key: question.text, epsilon, count: rows }
+  Exact { version, key_text: question.text, epsilon, count: rows }
 }
 
 // The count for each cell of a breakdown, all at one version of the table.
@@ -78,12 +78,12 @@ pub type Tally {
   pub readonly cells: List<Exact>,
 }
   claim @cells.size == @breakdown.cells.size and every at in 0..@cells.size {
-    @cells[at].key == @breakdown.cells[at].text
+    @cells[at].key_text == @breakdown.cells[at].text
       and @cells[at].version == @version
       and @cells[at].epsilon == @epsilon
   }
 
-data CellsCacheKey is Json { version: Int, keys: List<Text> }
+data CellsCacheKey is Json { version: Int, key_texts: List<Text> }
 
 // Like `count`, for a whole breakdown, which is one entry in the cache.
 pub fn count_cells(request: Request, state: Frozen<State>, breakdown: Frozen<Breakdown>) -> Tally {
@@ -101,19 +101,20 @@ pub fn count_cells(request: Request, state: Frozen<State>, breakdown: Frozen<Bre
   claim if succeeds {
     any cached.any_answer<CellsCacheKey, List<Size>>(_, _, cached_as, _) returned numbers {
       cached_as.version == result.version.number()
-        and cached_as.keys.size == result.cells.size
+        and cached_as.key_texts.size == result.cells.size
         and every at in 0..result.cells.size {
-          cached_as.keys[at] == result.cells[at].key and numbers.get(at) == result.cells[at].count
+          cached_as.key_texts[at] == result.cells[at].key_text
+            and numbers.get(at) == result.cells[at].count
         }
     }
   }
 
   (version, epsilon) = (state.dataset.current_version(), state.dataset.defined().epsilon)
-  keys = breakdown.cells.map(cell => Text(cell.text))
+  key_texts = breakdown.cells.map(cell => Text(cell.text))
   rows = cached.any_answer(
     "exact_cells",
     forever,
-    CellsCacheKey { version: version.number(), keys },
+    CellsCacheKey { version: version.number(), key_texts },
     () => {
       claim if succeeds {
         result.size == breakdown.cells.size and every at in 0..result.size {
@@ -132,8 +133,13 @@ pub fn count_cells(request: Request, state: Frozen<State>, breakdown: Frozen<Bre
     },
   )
 
-  cells =
-    List.filled_by(keys.size, at => Exact { version, key: keys[at], epsilon, count: rows[at] })
+  cells = List.filled_by(key_texts.size, at => Exact {
+    version,
+    key_text: key_texts[at],
+    epsilon,
+    count: rows[at],
+  })
+
   Tally { breakdown, version, epsilon, cells }
 }
 

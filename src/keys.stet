@@ -1,5 +1,6 @@
 // Canonical keys. A key gives, for each column, the values that a row may have there. It's worked
 // out from the columns' declared ranges, and never from the rows, so it reveals nothing about them.
+// questions.stet writes a key as text, and other modules call that a `key_text`.
 import ./values { Code, Span, Values, covers }
 
 // A row passes if its value in `column` is one of `allowed`.

@@ -49,7 +49,7 @@ pub fn Ledger.set_limit(edit self, analyst: Str, limit: Amount) -> Budget? {
 const max_room = 16_000_000
 
 // About how much memory an answer takes.
-fn room_for(key: Str) -> Int { key.size + 100 }
+fn room_for(key_text: Str) -> Int { key_text.size + 100 }
 
 fn Ledger.room_used_by(self, analyst: Str) -> Size { @room_used.get(analyst) else 0 }
 
@@ -68,8 +68,8 @@ pub fn Ledger.measure_room(edit self) {
 }
 
 // The answer that's stored for a key at a version, for claims.
-pub spec fn Ledger.stored(self, version: Version, key: Str) -> Answer? {
-  @answers.row((version.number(), key))
+pub spec fn Ledger.stored(self, version: Version, key_text: Str) -> Answer? {
+  @answers.row((version.number(), key_text))
 }
 
 pub spec fn spent_by(ledger: Ledger, analyst: Str) -> Int {
@@ -99,8 +99,8 @@ pub type Outcome = fresh(Answer) | repeated(Answer) | refused(Lack)
 
 // The outcome of a question that needs no count, because it's been answered or is refused. Returns
 // none for a new question that `analyst` has the budget and the room for.
-pub fn Ledger.settled(self, analyst: Str, version: Version, key: Str, cost: Cost) -> Outcome? {
-  claim match @answers.row((version.number(), key)) {
+pub fn Ledger.settled(self, analyst: Str, version: Version, key_text: Str, cost: Cost) -> Outcome? {
+  claim match @answers.row((version.number(), key_text)) {
     some(stored) => result == some(:repeated(stored))
     none => if may_add(self, analyst, cost) {
       result is none
@@ -109,7 +109,7 @@ pub fn Ledger.settled(self, analyst: Str, version: Version, key: Str, cost: Cost
     }
   }
 
-  if @answers.get((version.number(), key)) is some(answer) { return :repeated(answer) }
+  if @answers.get((version.number(), key_text)) is some(answer) { return :repeated(answer) }
   if @budget_of(analyst).remaining() < cost { return :refused(:budget) }
   if @room_used_by(analyst) >= max_room { :refused(:room) } else { none }
 }
@@ -117,7 +117,7 @@ pub fn Ledger.settled(self, analyst: Str, version: Version, key: Str, cost: Cost
 // Answers the question that `exact` was counted for. A new answer is drawn, stored and charged for
 // together.
 pub fn Ledger.answer(edit self, analyst: Str, exact: Exact) -> Outcome {
-  spec place = (exact.version.number(), exact.key)
+  spec place = (exact.version.number(), exact.key_text)
 
   // A repeat gets the stored answer, whatever is left of the budget or the room. A new question is
   // answered exactly when its cost is available and there's room.
@@ -138,7 +138,7 @@ pub fn Ledger.answer(edit self, analyst: Str, exact: Exact) -> Outcome {
       and @answers.differs_only_at(old @answers, place)
       and spent_by(self, analyst) == spent_by(old self, analyst) + exact.epsilon.units
       and @budgets.differs_only_at(old @budgets, analyst)
-      and room_of(self, analyst) == room_of(old self, analyst) + exact.key.size + 100
+      and room_of(self, analyst) == room_of(old self, analyst) + exact.key_text.size + 100
       and @room_used.differs_only_at(old @room_used, analyst)
   } else {
     identical(self, old self)
@@ -158,7 +158,9 @@ pub fn Ledger.answer(edit self, analyst: Str, exact: Exact) -> Outcome {
     (old @budgets).row(analyst) is some(before) and after.spent <= before.limit
   }
 
-  if @settled(analyst, exact.version, exact.key, exact.epsilon) is some(outcome) { return outcome }
+  if @settled(analyst, exact.version, exact.key_text, exact.epsilon) is some(outcome) {
+    return outcome
+  }
 
   budget = @budget_of(analyst)
   answer = Answer { count: exact.with_noise(), epsilon: exact.epsilon, paid_by: analyst }
@@ -168,8 +170,8 @@ pub fn Ledger.answer(edit self, analyst: Str, exact: Exact) -> Outcome {
 }
 
 fn Ledger.add(edit self, exact: Exact, answer: Answer) {
-  @answers.insert((exact.version.number(), exact.key), answer)
-  @room_used.put(answer.paid_by, @room_used_by(answer.paid_by) + room_for(exact.key))
+  @answers.insert((exact.version.number(), exact.key_text), answer)
+  @room_used.put(answer.paid_by, @room_used_by(answer.paid_by) + room_for(exact.key_text))
 }
 
 // Like `settled`, for each cell of a breakdown. Returns none if any of them needs a count.
@@ -201,7 +203,7 @@ pub fn Ledger.cells_settled(
 }
 
 pub spec fn has_new(ledger: Ledger, cells: [Exact]) -> Bool {
-  any exact in cells { ledger.stored(exact.version, exact.key) is none }
+  any exact in cells { ledger.stored(exact.version, exact.key_text) is none }
 }
 
 // True unless `outcome` is a new answer that's anything but the exact count plus a draw of noise.
@@ -223,12 +225,12 @@ spec fn is_outcome(
   before: Ledger,
   after: Ledger,
 ) -> Bool {
-  match before.stored(exact.version, exact.key) {
+  match before.stored(exact.version, exact.key_text) {
     some(stored) =>
-      outcome == :repeated(stored) and after.stored(exact.version, exact.key) == stored
+      outcome == :repeated(stored) and after.stored(exact.version, exact.key_text) == stored
     none => if may_add(before, analyst, exact.epsilon) {
       outcome is :fresh(answer)
-        and after.stored(exact.version, exact.key) == answer
+        and after.stored(exact.version, exact.key_text) == answer
         and answer.epsilon == exact.epsilon
     } else {
       outcome == :refused(lack_of(before, analyst, exact.epsilon))
@@ -244,7 +246,7 @@ spec fn only_adds(before: Ledger, after: Ledger, analyst: Str, tally: Tally) -> 
         and after.answers.row(place) is some(added)
         and added.paid_by == analyst
         and added.epsilon == tally.epsilon
-        and any exact in tally.cells { place == (exact.version.number(), exact.key) })
+        and any exact in tally.cells { place == (exact.version.number(), exact.key_text) })
   }
 }
 
@@ -281,7 +283,7 @@ pub fn Ledger.answer_cells(edit self, analyst: Str, tally: Tally) -> List<Outcom
     }
 
     invariant every later in tally.cells[done..] {
-      @stored(later.version, later.key) == (old self).stored(later.version, later.key)
+      @stored(later.version, later.key_text) == (old self).stored(later.version, later.key_text)
     }
 
     invariant if has_paid {
@@ -314,7 +316,10 @@ fn Ledger.answer_prepaid(edit self, analyst: Str, exact: Exact) -> Outcome {
     }
   }
 
-  if @answers.get((exact.version.number(), exact.key)) is some(stored) { return :repeated(stored) }
+  if @answers.get((exact.version.number(), exact.key_text)) is some(stored) {
+    return :repeated(stored)
+  }
+
   answer = Answer {
     count: exact.with_noise(),
     epsilon: exact.epsilon,

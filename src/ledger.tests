@@ -4,9 +4,9 @@ import ./state { State, owner_role }
 
 const answer = Answer { count: 7, epsilon: 0.1, paid_by: "ann" }
 
-fn Ledger.add_answer(edit self, key: Str, added: Answer = answer) {
-  @answers.put((1, key), added)
-  @room_used.put(added.paid_by, @room_used_by(added.paid_by) + room_for(key))
+fn Ledger.add_answer(edit self, key_text: Str, added: Answer = answer) {
+  @answers.put((1, key_text), added)
+  @room_used.put(added.paid_by, @room_used_by(added.paid_by) + room_for(key_text))
 }
 
 fn Ledger.set_spent(edit self, analyst: Str, spent: Amount) {

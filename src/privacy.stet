@@ -14,7 +14,7 @@ pub type Call = table | budget | counts(Predicate) | breakdowns(AskedBreakdown)
 type Outcome =
   | replied(Response)
   | refused(error.Error)
-  | needs_count(key: Text)
+  | needs_count(key_text: Text)
   | needs_tally(Frozen<Breakdown>)
 
 fn attempt(state: State, analyst: Str, call: Call) -> Outcome {
@@ -22,8 +22,8 @@ fn attempt(state: State, analyst: Str, call: Call) -> Outcome {
     :table => :replied(replies.table(state))
     :budget => :replied(replies.budget(state, analyst))
     :counts(predicate) => {
-      key = replies.question(state, predicate).text
-      :replied(replies.settled(state, analyst, key) else return :needs_count(key))
+      key_text = replies.question(state, predicate).text
+      :replied(replies.settled(state, analyst, key_text) else return :needs_count(key_text))
     }
     :breakdowns(asked) => {
       breakdown = replies.breakdown(state, asked)
@@ -42,9 +42,9 @@ spec fn look_alike(a: State, b: State, analyst: Str) -> Bool {
   identical(a.dataset.definition, b.dataset.definition)
     and a.ledger.budgets.row(analyst) == b.ledger.budgets.row(analyst)
     and room_of(a.ledger, analyst) == room_of(b.ledger, analyst)
-    and every key: Text {
-      a.ledger.stored(a.dataset.current_version(), key)
-        == b.ledger.stored(b.dataset.current_version(), key)
+    and every key_text: Text {
+      a.ledger.stored(a.dataset.current_version(), key_text)
+        == b.ledger.stored(b.dataset.current_version(), key_text)
     }
 }
 

@@ -31,15 +31,15 @@ pub fn question(state: State, predicate: Predicate) -> Question {
 }
 
 // The reply to a question that needs no count. Returns none for a new one that `analyst` may add.
-pub fn settled(state: State, analyst: Str, key: Str) -> Response? {
-  spec stored = state.ledger.stored(state.dataset.current_version(), key)
+pub fn settled(state: State, analyst: Str, key_text: Str) -> Response? {
+  spec stored = state.ledger.stored(state.dataset.current_version(), key_text)
 
   // A repeat is sent the answer that's stored for the table's current version.
   claim if state.dataset.definition is some(definition) {
     match stored {
       some(answer) => succeeds
         and result is some(response)
-        and shows(response, key, answer, true, state.ledger, analyst)
+        and shows(response, key_text, answer, true, state.ledger, analyst)
       none => if may_add(state.ledger, analyst, definition.epsilon) {
         succeeds and result is none
       } else {
@@ -49,13 +49,13 @@ pub fn settled(state: State, analyst: Str, key: Str) -> Response? {
   }
 
   (version, cost) = (state.dataset.current_version(), state.dataset.defined().epsilon)
-  outcome = try state.ledger.settled(analyst, version, key, cost)
-  respond(key, outcome, state.ledger.budget_of(analyst))
+  outcome = try state.ledger.settled(analyst, version, key_text, cost)
+  respond(key_text, outcome, state.ledger.budget_of(analyst))
 }
 
 // The reply to a question that has been counted.
 pub fn counted(edit ledger: Ledger, analyst: Str, exact: Exact) -> Response {
-  spec is_repeat = (old ledger).stored(exact.version, exact.key) is not none
+  spec is_repeat = (old ledger).stored(exact.version, exact.key_text) is not none
 
   // Neither the choice to refuse nor the refusal depends on the count.
   claim fails == (not is_repeat and not may_add(old ledger, analyst, exact.epsilon))
@@ -66,13 +66,13 @@ pub fn counted(edit ledger: Ledger, analyst: Str, exact: Exact) -> Response {
 
   // The reply is made from the stored answer and the analyst's budget, and from nothing else.
   claim if succeeds {
-    ledger.stored(exact.version, exact.key) is some(answer)
-      and shows(result, exact.key, answer, is_repeat, ledger, analyst)
+    ledger.stored(exact.version, exact.key_text) is some(answer)
+      and shows(result, exact.key_text, answer, is_repeat, ledger, analyst)
   }
 
   // If that answer is new, it's the exact count plus a draw, and this analyst paid for it.
   claim if succeeds and not is_repeat {
-    ledger.stored(exact.version, exact.key) is some(answer)
+    ledger.stored(exact.version, exact.key_text) is some(answer)
       and answer.paid_by == analyst
       and any noise.draw(cost) returned drawn {
         cost == exact.epsilon and answer.count == exact.number() + drawn
@@ -80,12 +80,12 @@ pub fn counted(edit ledger: Ledger, analyst: Str, exact: Exact) -> Response {
   }
 
   outcome = ledger.answer(analyst, exact)
-  respond(exact.key, outcome, ledger.budget_of(analyst))
+  respond(exact.key_text, outcome, ledger.budget_of(analyst))
 }
 
 // This leaves out the table's version. If rows are added one at a time, that's an exact count.
-data CountResponse is Json {
-  key: Text,
+data CountResponse {
+  key_text: Text,
   count: Int,
   epsilon: Cost,
   repeated: Bool,
@@ -93,18 +93,20 @@ data CountResponse is Json {
   remaining: Amount,
 }
 
+CountResponse is Json { key_text as "key" }
+
 // True if `response` is just this answer, with what it cost and what's left of the analyst's
 // budget.
 spec fn shows(
   response: Response,
-  key: Str,
+  key_text: Str,
   answer: Answer,
   repeated: Bool,
   ledger: Ledger,
   analyst: Str,
 ) -> Bool {
   identical(response, http.json_of(200, CountResponse {
-    key,
+    key_text,
     count: answer.count,
     epsilon: answer.epsilon,
     repeated,
@@ -136,10 +138,10 @@ fn granted(outcome: Outcome) -> (Answer, Bool) {
   }
 }
 
-fn respond(key: Str, outcome: Outcome, budget: Budget) -> Response {
+fn respond(key_text: Str, outcome: Outcome, budget: Budget) -> Response {
   (answer, repeated) = granted(outcome)
   http.json_of(200, CountResponse {
-    key,
+    key_text,
     count: answer.count,
     epsilon: answer.epsilon,
     repeated,
@@ -206,7 +208,15 @@ pub fn cells_saved(take whole: BreakdownResponse, asked: Breakdown) -> Response 
   http.json_of(200, omit_small(whole, asked.min_size))
 }
 
-data CellResponse { groups: List<Predicate>, key: Text, count: Int, epsilon: Cost, repeated: Bool }
+data CellResponse {
+  groups: List<Predicate>,
+  key_text: Text,
+  count: Int,
+  epsilon: Cost,
+  repeated: Bool,
+}
+
+CellResponse is Json { key_text as "key" }
 
 pub type BreakdownResponse {
   cells: List<CellResponse>,
@@ -259,7 +269,7 @@ spec fn is_trimmed(sent: BreakdownResponse, whole: BreakdownResponse, min_size: 
 }
 
 spec fn shows_cell(shown: CellResponse, by: [Axis], cell: Cell, answer: Answer) -> Bool {
-  shown.key == cell.text
+  shown.key_text == cell.text
     and shown.count == answer.count
     and shown.epsilon == answer.epsilon
     and shown.groups.size == by.size
@@ -314,7 +324,7 @@ fn describe_cells(asked: Breakdown, outcomes: [Outcome], budget: Budget) -> Brea
     if not repeated { charged = answer.epsilon }
     cells.push(CellResponse {
       groups: group_texts(asked.axes, cell.picks),
-      key: cell.text,
+      key_text: cell.text,
       count: answer.count,
       epsilon: answer.epsilon,
       repeated,
