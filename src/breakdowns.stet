@@ -38,8 +38,8 @@ pub type Breakdown {
 }
   claim are_disjoint(@cells) and have_own_texts(@cells)
   claim every cell in @cells { are_picks(cell.picks, @axes) }
-  claim @grid.highest.size == @axes.size
-    and every at in 0..@axes.size { @grid.highest[at] == @axes[at].groups.size }
+  claim @grid.group_counts.size == @axes.size
+    and every at in 0..@axes.size { @grid.group_counts[at] == @axes[at].groups.size }
   claim @grid.listed.size == @cells.size and every at in 0..@cells.size {
     @grid.listed[at] == @cells[at].picks and every row: [Int] {
       @cells[at].key.selects(row)

@@ -11,13 +11,14 @@ import ./state { State }
 // Every route of asking.stet. Add a case for each new one.
 pub type Call = table | budget | counts(Predicate) | breakdowns(AskedBreakdown)
 
-type Outcome =
+// What an analyst sees of a call, up to the point where the rows would be counted.
+type Observation =
   | replied(Response)
   | refused(error.Error)
   | needs_count(key_text: Text)
   | needs_tally(Frozen<Breakdown>)
 
-fn attempt(state: State, analyst: Str, call: Call) -> Outcome {
+fn attempt(state: State, analyst: Str, call: Call) -> Observation {
   match call {
     :table => :replied(replies.table(state))
     :budget => :replied(replies.budget(state, analyst))
@@ -32,7 +33,7 @@ fn attempt(state: State, analyst: Str, call: Call) -> Outcome {
   }
 }
 
-fn outcome_of(state: State, analyst: Str, call: Call) -> Outcome fails nothing {
+fn observe(state: State, analyst: Str, call: Call) -> Observation fails nothing {
   attempt(state, analyst, call) catch refusal { :refused(refusal) }
 }
 
@@ -53,6 +54,6 @@ pub fn rows_change_no_reply(a: State, b: State, analyst: Str, call: Call) -> Pro
     fails nothing {
   claim result
 
-  (first, second) = (outcome_of(a, analyst, call), outcome_of(b, analyst, call))
+  (first, second) = (observe(a, analyst, call), observe(b, analyst, call))
   proof_only(not look_alike(a, b, analyst) or identical(first, second))
 }
