@@ -107,7 +107,7 @@ fn ask(caller: SignedIn<Text>, request: Request, asked: Asked) -> Response {
 fn answer(caller: SignedIn<Text>, request: Request, asked: Asked) -> Response {
   // There's one snapshot, and the question is what was asked, read with that snapshot's columns.
   claim saved_state.Database<State>.state.calls.size <= 1
-  claim before replies.settled(state, analyst, key_text) {
+  claim before replies.repeat_or_refuse(state, analyst, key_text) {
     is_name_of(caller, analyst) and any replies.question(read_in, predicate) returned question {
       is_snapshot(state)
         and identical(read_in, state)
@@ -123,14 +123,14 @@ fn answer(caller: SignedIn<Text>, request: Request, asked: Asked) -> Response {
   }
 
   // The ledger gets the caller's own name, and that count with the version that it was made at.
-  claim before replies.counted(_, analyst, exact) {
+  claim before replies.record_answer(_, analyst, exact) {
     is_name_of(caller, analyst)
       and any counts.count(_, _, _) returned counted { identical(counted, exact) }
   }
 
   // The reply is sent as it is, and a new count only once it has been saved.
   claim if succeeds {
-    (any replies.settled(_, _, _) returned some(reply) { identical(reply, result) })
+    (any replies.repeat_or_refuse(_, _, _) returned some(reply) { identical(reply, result) })
       or any saved_state.Database<State>.change<Response>(_, _, _) returned reply {
         identical(reply, result)
       }
@@ -139,7 +139,7 @@ fn answer(caller: SignedIn<Text>, request: Request, asked: Asked) -> Response {
   // The API key is looked up again, since it may have been revoked while the question waited.
   (analyst, seen) = (name_of(caller), database.state())
   question = request.compute(() => replies.question(seen, asked.predicate))
-  if replies.settled(seen, analyst, question.text) is some(response) { return response }
+  if replies.repeat_or_refuse(seen, analyst, question.text) is some(response) { return response }
   check_memory()
 
   // Another analyst may answer it during the count, or the owner lower the budget, so the change
@@ -148,14 +148,14 @@ fn answer(caller: SignedIn<Text>, request: Request, asked: Asked) -> Response {
 
   save(caller, (state, _) => {
     claim if succeeds {
-      any replies.counted(_, _, _) returned reply { identical(reply, result) }
+      any replies.record_answer(_, _, _) returned reply { identical(reply, result) }
     }
 
     claim if succeeds {
       state.ledger.stored(exact.version, exact.key_text) is not none
     }
 
-    replies.counted(edit state.ledger, analyst, exact)
+    replies.record_answer(edit state.ledger, analyst, exact)
   })
 }
 
@@ -182,12 +182,12 @@ spec fn was_read(breakdown: Breakdown, asked: AskedBreakdown, state: State) -> B
 // This takes the same steps as `answer`, for the same reasons.
 fn answer_breakdown(caller: SignedIn<Text>, request: Request, asked: AskedBreakdown) -> Response {
   claim saved_state.Database<State>.state.calls.size <= 1
-  claim before replies.cells_settled(state, analyst, breakdown) {
+  claim before replies.repeat_or_refuse_cells(state, analyst, breakdown) {
     is_name_of(caller, analyst) and was_read(breakdown, asked, state)
   }
 
   claim before counts.count_cells(_, state, breakdown) { was_read(breakdown, asked, state) }
-  claim before replies.cells_counted(_, analyst, tally) {
+  claim before replies.record_cells(_, analyst, tally) {
     is_name_of(caller, analyst)
       and any counts.count_cells(_, _, _) returned counted { identical(counted, tally) }
   }
@@ -200,8 +200,8 @@ fn answer_breakdown(caller: SignedIn<Text>, request: Request, asked: AskedBreakd
 
   // What's sent is what the change saved, trimmed by the `min_size` that was asked for.
   claim if succeeds {
-    (any replies.cells_settled(_, _, _) returned some(reply) { identical(reply, result) })
-      or any replies.cells_saved(whole, breakdown) returned reply {
+    (any replies.repeat_or_refuse_cells(_, _, _) returned some(reply) { identical(reply, result) })
+      or any replies.trim_and_encode(whole, breakdown) returned reply {
         identical(reply, result)
           and (any replies.breakdown(_, _) returned read { identical(read.value, breakdown) })
           and any saved_state.Database<State>.change<BreakdownResponse>(_, _, _) returned saved {
@@ -212,17 +212,17 @@ fn answer_breakdown(caller: SignedIn<Text>, request: Request, asked: AskedBreakd
 
   (analyst, seen) = (name_of(caller), database.state())
   breakdown = request.compute(() => replies.breakdown(seen, asked))
-  if replies.cells_settled(seen, analyst, breakdown) is some(response) { return response }
+  if replies.repeat_or_refuse_cells(seen, analyst, breakdown) is some(response) { return response }
   check_memory()
 
   tally = counts.count_cells(request, seen, breakdown)
   whole = save(caller, (state, _) => {
     claim if succeeds {
-      any replies.cells_counted(_, _, _) returned reply { identical(reply, result) }
+      any replies.record_cells(_, _, _) returned reply { identical(reply, result) }
     }
 
-    replies.cells_counted(edit state.ledger, analyst, tally)
+    replies.record_cells(edit state.ledger, analyst, tally)
   })
 
-  replies.cells_saved(whole, breakdown)
+  replies.trim_and_encode(whole, breakdown)
 }

@@ -99,7 +99,13 @@ pub type Outcome = fresh(Answer) | repeated(Answer) | refused(Lack)
 
 // The outcome of a question that needs no count, because it's been answered or is refused. Returns
 // none for a new question that `analyst` has the budget and the room for.
-pub fn Ledger.settled(self, analyst: Str, version: Version, key_text: Str, cost: Cost) -> Outcome? {
+pub fn Ledger.repeat_or_refusal(
+  self,
+  analyst: Str,
+  version: Version,
+  key_text: Str,
+  cost: Cost,
+) -> Outcome? {
   claim match @answers.row((version.number(), key_text)) {
     some(stored) => result == some(:repeated(stored))
     none => if may_add(self, analyst, cost) {
@@ -158,7 +164,7 @@ pub fn Ledger.answer(edit self, analyst: Str, exact: Exact) -> Outcome {
     (old @budgets).row(analyst) is some(before) and after.spent <= before.limit
   }
 
-  if @settled(analyst, exact.version, exact.key_text, exact.epsilon) is some(outcome) {
+  if @repeat_or_refusal(analyst, exact.version, exact.key_text, exact.epsilon) is some(outcome) {
     return outcome
   }
 
@@ -174,8 +180,9 @@ fn Ledger.add(edit self, exact: Exact, answer: Answer) {
   @room_used.put(answer.paid_by, @room_used_by(answer.paid_by) + room_for(exact.key_text))
 }
 
-// Like `settled`, for each cell of a breakdown. Returns none if any of them needs a count.
-pub fn Ledger.cells_settled(
+// Like `repeat_or_refusal`, for each cell of a breakdown. Returns none if any of them needs a
+// count.
+pub fn Ledger.repeats_or_refusals(
   self,
   analyst: Str,
   version: Version,
@@ -196,7 +203,7 @@ pub fn Ledger.cells_settled(
 
   var outcomes = List<Outcome>()
   for cell in breakdown.cells {
-    outcomes.push(try @settled(analyst, version, cell.text, cost))
+    outcomes.push(try @repeat_or_refusal(analyst, version, cell.text, cost))
   }
 
   outcomes

@@ -30,15 +30,15 @@ import ./table_routes
 claim never uses dataset.Dataset.count except [counts.count]
 claim never uses noise.draw except [counts.Exact.with_noise]
 claim never uses counts.Exact.with_noise except [ledger.Ledger.answer, ledger.Ledger.answer_prepaid]
-claim never uses ledger.Ledger.answer except [replies.counted, ledger.Ledger.answer_cells]
-claim never uses replies.counted except [asking.answer]
+claim never uses ledger.Ledger.answer except [replies.record_answer, ledger.Ledger.answer_cells]
+claim never uses replies.record_answer except [asking.answer]
 claim never uses asking.answer except [asking.ask]
 
 // A breakdown takes the same way, and only its cells can share a charge.
 claim never uses dataset.Dataset.count_cells except [counts.count_cells]
 claim never uses ledger.Ledger.answer_prepaid except [ledger.Ledger.answer_cells]
-claim never uses ledger.Ledger.answer_cells except [replies.cells_counted]
-claim never uses replies.cells_counted except [asking.answer_breakdown]
+claim never uses ledger.Ledger.answer_cells except [replies.record_cells]
+claim never uses replies.record_cells except [asking.answer_breakdown]
 claim never uses asking.answer_breakdown except [asking.ask_breakdown]
 
 // Noise is only drawn in a change, whose result isn't returned unless it has been saved.
@@ -55,7 +55,7 @@ claim never uses dataset.Version.number except [
   table_routes.change_rows,
   counts.count,
   counts.count_cells,
-  ledger.Ledger.settled,
+  ledger.Ledger.repeat_or_refusal,
   ledger.Ledger.answer,
   ledger.Ledger.answer_prepaid,
 ]

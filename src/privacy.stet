@@ -24,11 +24,16 @@ fn attempt(state: State, analyst: Str, call: Call) -> Observation {
     :budget => :replied(replies.budget(state, analyst))
     :counts(predicate) => {
       key_text = replies.question(state, predicate).text
-      :replied(replies.settled(state, analyst, key_text) else return :needs_count(key_text))
+      :replied(
+        replies.repeat_or_refuse(state, analyst, key_text) else return :needs_count(key_text)
+      )
     }
     :breakdowns(asked) => {
       breakdown = replies.breakdown(state, asked)
-      :replied(replies.cells_settled(state, analyst, breakdown) else return :needs_tally(breakdown))
+      :replied(
+        replies.repeat_or_refuse_cells(state, analyst, breakdown)
+          else return :needs_tally(breakdown)
+      )
     }
   }
 }

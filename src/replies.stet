@@ -31,7 +31,7 @@ pub fn question(state: State, predicate: Predicate) -> Question {
 }
 
 // The reply to a question that needs no count. Returns none for a new one that `analyst` may add.
-pub fn settled(state: State, analyst: Str, key_text: Str) -> Response? {
+pub fn repeat_or_refuse(state: State, analyst: Str, key_text: Str) -> Response? {
   spec stored = state.ledger.stored(state.dataset.current_version(), key_text)
 
   // A repeat is sent the answer that's stored for the table's current version.
@@ -49,12 +49,13 @@ pub fn settled(state: State, analyst: Str, key_text: Str) -> Response? {
   }
 
   (version, cost) = (state.dataset.current_version(), state.dataset.defined().epsilon)
-  outcome = try state.ledger.settled(analyst, version, key_text, cost)
+  outcome = try state.ledger.repeat_or_refusal(analyst, version, key_text, cost)
   respond(key_text, outcome, state.ledger.budget_of(analyst))
 }
 
-// The reply to a question that has been counted.
-pub fn counted(edit ledger: Ledger, analyst: Str, exact: Exact) -> Response {
+// Has the ledger answer a question that has been counted, and returns the reply. The caller has to
+// save the ledger before it sends that.
+pub fn record_answer(edit ledger: Ledger, analyst: Str, exact: Exact) -> Response {
   spec is_repeat = (old ledger).stored(exact.version, exact.key_text) is not none
 
   // Neither the choice to refuse nor the refusal depends on the count.
@@ -161,7 +162,7 @@ pub fn breakdown(state: State, asked: AskedBreakdown) -> Frozen<Breakdown> {
 
 // The reply to a breakdown that needs no count. Returns none for one with a new cell that `analyst`
 // may add.
-pub fn cells_settled(state: State, analyst: Str, asked: Breakdown) -> Response? {
+pub fn repeat_or_refuse_cells(state: State, analyst: Str, asked: Breakdown) -> Response? {
   spec current = state.dataset.current_version()
   spec is_stored = every cell in asked.cells { state.ledger.stored(current, cell.text) is not none }
 
@@ -179,12 +180,13 @@ pub fn cells_settled(state: State, analyst: Str, asked: Breakdown) -> Response? 
   }
 
   (version, cost) = (state.dataset.current_version(), state.dataset.defined().epsilon)
-  outcomes = try state.ledger.cells_settled(analyst, version, asked, cost)
-  cells_saved(describe_cells(asked, outcomes, state.ledger.budget_of(analyst)), asked)
+  outcomes = try state.ledger.repeats_or_refusals(analyst, version, asked, cost)
+  trim_and_encode(describe_cells(asked, outcomes, state.ledger.budget_of(analyst)), asked)
 }
 
-// Every cell of a breakdown that has been counted, for `cells_saved` to send.
-pub fn cells_counted(edit ledger: Ledger, analyst: Str, tally: Tally) -> BreakdownResponse {
+// Has the ledger answer a breakdown that has been counted, and returns every cell. The caller has
+// to save the ledger before it passes those to `trim_and_encode`.
+pub fn record_cells(edit ledger: Ledger, analyst: Str, tally: Tally) -> BreakdownResponse {
   // Neither the choice to refuse nor the refusal depends on the counts.
   claim fails
     == (has_new(old ledger, tally.cells) and not may_add(old ledger, analyst, tally.epsilon))
@@ -201,8 +203,8 @@ pub fn cells_counted(edit ledger: Ledger, analyst: Str, tally: Tally) -> Breakdo
   describe_cells(tally.breakdown, outcomes, ledger.budget_of(analyst))
 }
 
-// The reply to a breakdown whose cells are all on disk.
-pub fn cells_saved(take whole: BreakdownResponse, asked: Breakdown) -> Response {
+// The reply to a breakdown, whether it's a repeat or its new cells have just been saved.
+pub fn trim_and_encode(take whole: BreakdownResponse, asked: Breakdown) -> Response {
   claim sends(result, old whole, asked.min_size)
 
   http.json_of(200, omit_small(whole, asked.min_size))
