@@ -124,12 +124,6 @@ pub fn trim_and_encode(take whole: BreakdownResponse, asked: Breakdown) -> Respo
 fn omit_small(take whole: BreakdownResponse, min_size: MinSize?) -> BreakdownResponse {
   claim is_trimmed(result, old whole, min_size)
 
-  // No cell is shown with a count that's too small, and none that's large enough is lost.
-  claim if min_size is some(least) {
-    (every cell in result.cells { cell.count >= least })
-      and every cell in (old whole).cells { cell.count < least or result.cells.has(cell) }
-  }
-
   least = min_size else return whole
   cells = whole.cells.filter(cell => cell.count >= least)
   BreakdownResponse { ..whole, omitted: whole.cells.size - cells.size, cells }
