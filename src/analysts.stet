@@ -6,7 +6,6 @@ import server/account
 import server/api_keys
 import server/http { Request, Response, SignedIn, Staff }
 import server/members
-import server/rules
 import server/verbs { Verbs }
 import ./epsilon { Amount }
 import ./ledger { Budget }
@@ -18,15 +17,6 @@ pub fn add_routes(edit router: http.Router<Text>) {
   router.read("GET /analysts/:name/keys", list_keys)
   router.with(members.slow, group => group.write("POST /analysts/:name/keys", create_key))
   router.write("DELETE /analysts/:name/keys/:id", revoke_key)
-}
-
-// Answers that were stored before there was a limit on room count toward it too.
-pub fn measure_old_answers() {
-  if not database.state().ledger.is_unmeasured() { return }
-  database.change(rules.no_caller(), (state, tx) => {
-    tx.allow_when_full()
-    state.ledger.measure_room()
-  })
 }
 
 const name_letters = ascii_set("abcdefghijklmnopqrstuvwxyz0123456789_-")

@@ -25,6 +25,7 @@ import ./privacy
 import ./replies
 import ./state { database, owner_role }
 import ./table_routes
+import ./upgrades
 
 // The only way from the rows to an analyst is through a count, its noise and then the ledger.
 claim never uses dataset.Dataset.count except [counts.count]
@@ -99,7 +100,7 @@ fn main() {
   http_config.validate(host)
   with saved_state.Store = database.open() {
     accounts.appoint_owner()
-    analysts.measure_old_answers()
+    upgrades.measure_old_answers()
     cores.each(config.core_count(port), _ => {
       http.serve(host, port, http_config, sign_in, errors, add_routes, store: database.upkeep())
     })

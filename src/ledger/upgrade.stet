@@ -1,4 +1,4 @@
-// Measures the answers that were stored before there was a limit on room.
+// Measures the answers that were stored before there was a limit on room, for upgrades.stet.
 part of ledger
 
 // True of data from a release that had no limit on room, until `measure_room` has run.
