@@ -53,29 +53,38 @@ fn conditions_of(filter: Filter, is_negated: Bool, columns: Columns) -> List<Con
     :none_of(parts) => join(parts, needs_all: not is_negated, not is_negated, columns)
     :compare(:field(name), _, :value(_))
         | :compare(:value(_), _, :field(name))
-        | :one_of(:field(name), _)
-        | :exists(name, :one_of(:field(Name { text: "position", levels_up: 0 }), _)) => {
-      at = columns.find_where(column => name.levels_up == 0 and column.name() == name.text)
-        else fail invalid("the predicate names a column that the table doesn't have")
-      column = columns[at]
-      passing = if filter is :exists(_, test) {
-        positions_passing(test, column)
-      } else if column is :integer(_) {
-        numbers_passing(filter, column.domain())
+        | :one_of(:field(name), _) => {
+      at = find_column(name, columns)
+      passing = if columns[at] is :integer(_) {
+        numbers_passing(filter, columns[at].domain())
       } else {
-        labels_passing(filter, column)
+        labels_passing(filter, columns[at])
       }
 
-      [
-        Condition {
-          column: at,
-          allowed: if is_negated { passing.complement(column.domain()) } else { passing },
-        },
-      ]
+      [condition_on(at, passing, is_negated, columns)]
+    }
+    // The filter library takes a dotted name for a field of a related row. So it reads
+    // `region.position in (0, 2)` as "there exists a region whose position is in (0, 2)".
+    :exists(name, test) if test is :one_of(:field(Name { text: "position", levels_up: 0 }), _) => {
+      at = find_column(name, columns)
+      [condition_on(at, positions_passing(test, columns[at]), is_negated, columns)]
     }
     :is_null(_) => fail invalid("no column is ever null")
     :compare(_, _, _) | :one_of(_, _) | :exists(_, _) =>
       fail invalid("each condition has to compare one column with a value")
+  }
+}
+
+fn find_column(name: Name, columns: Columns) -> Size {
+  columns.find_where(column => name.levels_up == 0 and column.name() == name.text)
+    else fail invalid("the predicate names a column that the table doesn't have")
+}
+
+// The condition that the column `at` has one of `passing`, or if `is_negated`, any other value.
+fn condition_on(at: Size, take passing: Values, is_negated: Bool, columns: Columns) -> Condition {
+  Condition {
+    column: at,
+    allowed: if is_negated { passing.complement(columns[at].domain()) } else { passing },
   }
 }
 

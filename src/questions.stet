@@ -69,10 +69,17 @@ fn key_text(key: Key, columns: Columns, listing: Listing) -> Text {
   if conditions.is_empty() { "true" } else { conditions.join(" and ") }
 }
 
-// Conditions that together cover `set`: one for its single values, and one for each range of
-// numbers.
+// Conditions that together cover `set`. Only a category's values have positions.
 fn alternatives(column: Column, set: Values, listing: Listing) -> List<Text> {
-  if column is :category(_) and listing is :positions { return [positions_text(column, set)] }
+  if column is :category(_) and listing is :positions {
+    [by_position(column, set)]
+  } else {
+    by_value(column, set)
+  }
+}
+
+// One condition for the set's single values, and one for each of its ranges of numbers.
+fn by_value(column: Column, set: Values) -> List<Text> {
   var singles = List<Text>(), ranges = List<Text>()
   for span in set.spans {
     if column is :integer(_) and span.low < span.high {
@@ -89,7 +96,8 @@ fn alternatives(column: Column, set: Values, listing: Listing) -> List<Text> {
   }
 }
 
-fn positions_text(column: Column, set: Values) -> Text {
+// One condition for the whole set, as in `region.position in (0, 2)`.
+fn by_position(column: Column, set: Values) -> Text {
   var positions = List<Text>()
   for span in set.spans {
     for code in span.low..=span.high { positions.push("{code}") }
