@@ -6,6 +6,7 @@ import json { Json }
 import ./columns { Column, Columns }
 import ./keys { Condition, passes }
 import ./meaning { could_hold }
+import ./overlaps
 import ./predicates
 import ./questions { Predicate, Question }
 import ./values { Code, Span, Values, are_in_order, covers, every_code }
@@ -241,25 +242,7 @@ fn check_disjoint(groups: [Question], number: Int) {
 
   for later, group in groups {
     if groups[..later].find_where(other => group.key.meets(other.key)) is some(earlier) {
-      fail overlap(groups, earlier, later, number)
+      fail overlaps.refusal(groups, earlier, later, number)
     }
   }
-}
-
-// An error's reason is logged, so the keys go beside it, for `overlap_message`.
-fn overlap(groups: [Question], earlier: Size, later: Size, number: Int) -> error.Error {
-  refusal = error.bad_request(
-    "a possible row passes groups {earlier + 1} and {later + 1} of axis {number}",
-    code: "overlapping_groups",
-  )
-
-  named: List<(Text, Text)> = [("first", groups[earlier].text), ("second", groups[later].text)]
-  error.with_sentence(refusal, `{first} overlaps {second}`, named)
-}
-
-// What to tell the analyst, if `failure` is a refusal of overlapping groups.
-pub fn overlap_message(failure: error.Error) -> Text? {
-  if failure.client_code() != "overlapping_groups" { return none }
-  (_, named) = try failure.sentence()
-  "{failure.public_message()}: {named.map(((_, key)) => "`{key}`").join(" and ")}"
 }

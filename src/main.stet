@@ -3,7 +3,6 @@
 
 import cores
 import error
-import json
 import logging
 import settings
 import system
@@ -16,11 +15,11 @@ import server/saved_state
 import ./accounts
 import ./analysts
 import ./asking
-import ./axes
 import ./counts
 import ./dataset
 import ./ledger
 import ./noise
+import ./overlaps
 import ./privacy
 import ./replies
 import ./state { database, owner_role }
@@ -73,17 +72,15 @@ fn sign_in(request: http.SignInRequest) -> auth.SignIn<Text> {
   members.identify_caller(request, database.members())
 }
 
+// Every failure is sent in the library's format, but that of overlapping groups has a fuller
+// message.
+fn errors(request: http.Request, failure: error.Error) -> http.Response {
+  overlaps.response(failure) else with_random_id(request, http.coded_errors(request, failure))
+}
+
 // A 5xx has an x-request-id. The library's own numbers the server's requests, which counts the rows
 // if they're added one at a time, so this puts a random one in its place.
-fn errors(request: http.Request, failure: error.Error) -> http.Response {
-  if axes.overlap_message(failure) is some(message) {
-    return http.json(
-      400,
-      json.object().put("error", failure.client_code()).put("message", message).finish(),
-    )
-  }
-
-  response = http.coded_errors(request, failure)
+fn with_random_id(request: http.Request, take response: http.Response) -> http.Response {
   if response.status < 500 { return response }
   id = "{uuid.v4(Random.bytes(16))}"
   logging.info("request failed", [("request", "{request.audit_id()}"), ("x_request_id", "{id}")])
