@@ -84,8 +84,12 @@ fn check_memory() {
   }
 }
 
-// The ledger already makes a retry free. `database.write` would keep the response for an
-// idempotency key, and that would outlive its version of the table.
+// main.stet claims that noise is only drawn inside this function, which is how it's proved that no
+// draw is sent unsaved. So this has to stay just one change to the store. The claim can't name
+// `Database.change` itself, because Stet fails to prove it of the library's function.
+//
+// It isn't `database.write`, which would keep the response for an idempotency key, and that would
+// outlive its version of the table. The ledger already makes a retry free.
 inline fn save<T: Copy + Owned>(caller: SignedIn<Text>, change: saved_state.Edit<State, T>) -> T {
   database.change(caller, change)
 }

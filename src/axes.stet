@@ -86,7 +86,8 @@ pub spec fn Axis.suits(self, columns: [Column]) -> Bool {
 }
 
 // The position of a group that `row` passes, or the number of groups if it passes none. It
-// doesn't branch on the row's values. See `Dataset.count`.
+// doesn't branch on the row's values, so that a count's time doesn't tell an analyst which groups
+// the rows are in.
 pub fn Axis.group_of(self, row: [Code]) -> Size {
   claim if result < @groups.size {
     passes(row, @groups[result].conditions)

@@ -70,7 +70,8 @@ pub fn Dataset.count(self, key: Key) -> Size {
   count
 }
 
-// The count for each cell. It reads every row, but just once, and as evenly as `count` does.
+// The count for each cell. It reads every row just once, and takes the same steps whichever cell
+// that's in, so that its time doesn't tell an analyst the counts.
 pub fn Dataset.count_cells(self, breakdown: Breakdown) -> List<Size> {
   claim result.size == breakdown.cells.size
   claim every at in 0..result.size { result[at] == @selected(breakdown.cells[at].key) }

@@ -1,5 +1,5 @@
 // Finds a breakdown's cell by the group that it takes from each axis. A Map would take longer for
-// some cells than for others.
+// some cells than for others, and a count's time would then tell an analyst which cells have rows.
 
 // A pick is the position of a group in its axis. Each axis has one more pick than it has groups,
 // and that last one means "in no group". So every row has a slot, even if it's in no cell.

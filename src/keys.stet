@@ -103,7 +103,8 @@ pub fn Key.restrictions(self, domains: [Span]) -> List<Condition> {
   @conditions().filter(one => not one.allowed.complement(domains[one.column]).spans.is_empty())
 }
 
-// Like `Key.matches`, this goes on after a condition has failed.
+// It tests every condition. If it stopped at one that failed, a count's time would tell an analyst
+// how many rows pass.
 pub fn all_pass(row: [Code], conditions: [Condition]) -> Bool {
   claim result == passes(row, conditions)
 
@@ -113,7 +114,8 @@ pub fn all_pass(row: [Code], conditions: [Condition]) -> Bool {
   passed
 }
 
-// It tests every column, since stopping early would show in the time. See `Dataset.count`.
+// It tests every column. If it stopped at one that failed, a count's time would tell an analyst how
+// many rows match.
 pub fn Key.matches(self, row: [Code]) -> Bool {
   require row.size == @allowed.size
 

@@ -20,7 +20,7 @@ import ./dataset
 import ./ledger
 import ./noise
 import ./overlaps
-import ./privacy
+import ./privacy  // Nothing calls it, but this makes its proof part of the program.
 import ./replies
 import ./state { database, owner_role }
 import ./table_routes
@@ -42,6 +42,7 @@ claim never uses replies.record_cells except [asking.answer_breakdown]
 claim never uses asking.answer_breakdown except [asking.ask_breakdown]
 
 // Noise is only drawn in a change, whose result isn't returned unless it has been saved.
+// `asking.save` is one change and nothing else, and stands in for the store's here.
 claim before noise.draw(_) inside asking.save { true }
 
 // The number of rows and the version can be exact counts, and a change's outcome depends on the

@@ -60,7 +60,8 @@ pub fn Values.of(spans: [Span]) -> Values {
 }
 
 // The position of the last span that starts at or below `code`, or 0 if none does. Unlike
-// `partition_point`, it takes the same steps for every code.
+// `partition_point`, it takes the same steps for every code, so that a count's time doesn't tell an
+// analyst what the rows hold.
 pub inline fn last_started(spans: [Span], code: Code) -> Size {
   require not spans.is_empty()
   proved require are_in_order(spans)
@@ -80,7 +81,8 @@ pub inline fn last_started(spans: [Span], code: Code) -> Size {
   first
 }
 
-// This is given rows' values, so it doesn't branch on `code`. See `Dataset.count`.
+// It doesn't branch on `code`, which is a row's value, so that a count's time doesn't tell an
+// analyst how many rows match. That's why it has `&` and not `and`.
 pub inline fn Values.has(self, code: Code) -> Bool {
   claim result == covers(@spans, code)
 
