@@ -9,7 +9,7 @@ import ./meaning { could_hold }
 import ./overlaps
 import ./predicates
 import ./questions { Predicate, Question }
-import ./values { Code, Span, Values, are_in_order, covers, every_code }
+import ./values { Code, Span, Values, are_in_order, every_code }
 
 // The most that a breakdown may have, before any are left out.
 pub const max_cells = 2_000
@@ -39,7 +39,7 @@ pub type Axis { pub readonly groups: List<Group>, search: Search }
 
 // True if `code` is in the band at this position. Each cut is the lowest code of a band, and
 // there's one more band below the first.
-pub spec fn is_in_band(code: Int, cuts: [Code], at: Int) -> Bool {
+spec fn is_in_band(code: Int, cuts: [Code], at: Int) -> Bool {
   0 <= at <= cuts.size
     and (at == 0 or cuts[at - 1] <= code)
     and (at == cuts.size or code < cuts[at])

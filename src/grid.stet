@@ -12,7 +12,7 @@ pub type Grid {
   claim are_placed(@positions, @listed, @listed.size, @group_counts)
 
 // True if there's a pick for each axis, which is one of its groups or else "in no group".
-pub spec fn are_up_to(picks: [Size], group_counts: [Size]) -> Bool {
+spec fn are_up_to(picks: [Size], group_counts: [Size]) -> Bool {
   picks.size == group_counts.size and every at in 0..picks.size { picks[at] <= group_counts[at] }
 }
 

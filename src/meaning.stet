@@ -52,7 +52,7 @@ pub spec fn label_passes(test: Filter, column: Column, code: Int) -> Bool {
 // checks it, and predicates.tests does.
 pub fn verdict(test: Filter, label: Value) -> Bool? { test.evaluate(_ => label, (_, _) => none) }
 
-pub spec fn value_of(column: Column, code: Int) -> Value? {
+spec fn value_of(column: Column, code: Int) -> Value? {
   if not column.has(code) { return none }
   match column {
     :integer(_) => :int(code)

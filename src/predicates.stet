@@ -2,7 +2,7 @@
 import error
 import filters { Filter, Name, Value }
 import ./columns { Column, Columns }
-import ./keys { Condition, Key, are_within, is_possible, passes }
+import ./keys { Condition, Key, is_possible, passes }
 import ./meaning { accepts, could_hold, label_passes, number_passes }
 import ./numbers
 import ./values { Span, Values, covers }
@@ -12,7 +12,7 @@ pub fn read_key(predicate: Str, columns: Columns) -> Key {
   key_for(filters.parse(predicate), columns)
 }
 
-pub fn key_for(filter: Filter, columns: Columns) -> Key {
+fn key_for(filter: Filter, columns: Columns) -> Key {
   claim if succeeds {
     result.allowed.size == columns.size and every row: [Int] {
       result.selects(row) == (could_hold(columns, row) and accepts(filter, columns, row))
